@@ -1,0 +1,32 @@
+// One field of a screen. No character of a hidden field is ever stored in one, so no later step can
+// reveal it.
+import ./protocol { Attribute, Position }
+
+pub type Author = host | clerk(form: Int)
+
+// A withheld cell is, or was, part of a hidden field. Its empty cells are withheld too, so that the
+// length of a secret can't be told.
+pub type Cell = empty | withheld | character(Char, Author)
+
+// `start` is the position of the first cell. The cells run on from there, past the end of the
+// screen if need be.
+pub type Field {
+  pub readonly start: Position,
+  pub readonly attribute: Attribute,
+  pub readonly cells: List<Cell>,
+}
+  claim if @attribute.is_hidden {
+    every cell in @cells { cell is :withheld }
+  }
+
+pub fn Field.new(start: Position, attribute: Attribute, take cells: List<Cell>) -> Field {
+  claim result.start == start and result.attribute == attribute
+  claim result.cells.size == cells.size
+  claim if not attribute.is_hidden { result.cells == cells }
+
+  if attribute.is_hidden {
+    return Field { start, attribute, cells: List.filled(cells.size, Cell.withheld) }
+  }
+
+  Field { start, attribute, cells }
+}

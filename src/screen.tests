@@ -1,0 +1,79 @@
+import ./protocol { Attribute, Order }
+
+const input: Order = :start_field(Attribute {})
+const protected: Order = :start_field(Attribute { is_protected: true })
+const hidden: Order = :start_field(Attribute { is_hidden: true })
+
+fn text(characters: Str) -> Order { :text(characters.char_list()) }
+
+fn painted(orders: [Order]) -> Screen {
+  var screen = Screen.new(10)
+  screen.update(orders)
+  screen
+}
+
+fn Screen.update(edit self, orders: [Order]) { @paint(Write { erases: false, orders }) }
+
+// Gives each field's start and cells, with . for an empty cell and ? for a withheld one.
+fn Screen.sketch(self) -> Text {
+  @fields.map(field => "{field.start}:{field.cells.map(sketch_cell).join("")}").join(" ")
+}
+
+fn sketch_cell(cell: field.Cell) -> Text {
+  match cell {
+    :empty => "."
+    :withheld => "?"
+    :character(character, _) => "{character}"
+  }
+}
+
+test "a field runs from its attribute to the next one" {
+  expect painted([protected, text("Name"), input]).sketch() == "1:Name 6:...."
+  expect painted([protected, input]).sketch() == "1: 2:........"
+}
+
+test "a screen with no attributes is one field" {
+  expect painted([:move_to(8), text("abc")]).sketch() == "0:c.......ab"
+}
+
+test "a field that wraps past the end stays whole" {
+  expect painted([:move_to(7), input, text("wrap"), protected]).sketch() == "3:.... 8:wrap"
+  expect painted([:move_to(9), input, text("top")]).sketch() == "0:top......"
+}
+
+test "a repeat stops before its stop, wraps, or fills the screen" {
+  expect painted([:move_to(2), :repeat('-', 5), text("x")]).sketch() == "0:..---x...."
+  expect painted([:move_to(8), :repeat('-', 1)]).sketch() == "0:-.......--"
+  expect painted([input, :repeat('-', 1)]).sketch() == "0:----------"
+  expect painted([text("abcd"), :move_to(1), :repeat(none, 3)]).sketch() == "0:a..d......"
+}
+
+test "a write keeps the rest of the screen, unless it erases" {
+  var screen = painted([protected, text("Name"), input, text("Ann")])
+  screen.update([:move_to(1), text("G")])
+  expect screen.sketch() == "1:Game 6:Ann."
+  screen.paint(Write { erases: true, orders: [text("Bye")] })
+  expect screen.sketch() == "0:Bye......."
+}
+
+test "a hidden field keeps no text, even if it wraps or its attribute comes last" {
+  expect painted([:move_to(7), hidden, text("pin"), :move_to(2), input]).sketch() == "3:.... 8:????"
+  expect painted([:move_to(1), text("pin"), input, :move_to(0), hidden]).sketch() == "1:??? 5:....."
+}
+
+test "text that's painted before its visible attribute isn't lost" {
+  expect painted([hidden, :move_to(5), text("Hi"), :move_to(4), input]).sketch() == "1:??? 5:Hi..."
+}
+
+test "uncovering a hidden field reveals nothing" {
+  (orders, expected): (List<Order>, Str) = each(
+    ([input], "1:???? 6:...."),
+    ([text("x")], "6:....x????"),
+    ([:move_to(2), input], "1:? 3:?? 6:...."),
+    ([input, text("ok")], "1:ok?? 6:...."),
+  )
+
+  var screen = painted([hidden, text("pin"), :move_to(5), input])
+  screen.update(orders)
+  expect screen.sketch() == expected
+}
