@@ -36,10 +36,45 @@ pub fn paint(edit slots: Buffer, orders: [Order]) {
   }
 }
 
+// Returns the slot that's `offset` positions on from `start`, for up to one lap in either
+// direction.
+spec fn slot_at(slots: [Slot], start: Int, offset: Int) -> Slot? {
+  at = start + offset
+  slots.get(if at < 0 { at + slots.size } else if at < slots.size { at } else { at - slots.size })
+}
+
+// The field has the buffer's cells from its start onward, in order, and withholds them if it's
+// hidden.
+spec fn has_cells_of(slots: [Slot], field: Field) -> Bool {
+  every offset in 0..field.cells.size {
+    slot_at(slots, field.start, offset) is some(:cell(cell))
+      and field.cells[offset] == if field.attribute.is_hidden { Cell.withheld } else { cell }
+  }
+}
+
+// The field holds everything from its own attribute to the next, wherever the screen ends.
+spec fn is_whole(slots: [Slot], field: Field) -> Bool {
+  slot_at(slots, field.start, -1) == Slot.attribute(field.attribute)
+    and has_cells_of(slots, field)
+    and slot_at(slots, field.start, field.cells.size) is some(:attribute(_))
+}
+
 // Reads cells until it meets an attribute or has gone all the way round.
 fn read_field(slots: Buffer, start: Position, attribute: Attribute) -> Field {
+  require start < slots.size
+  claim result.start == start and result.attribute == attribute and has_cells_of(slots, result)
+  claim result.cells.size <= slots.size
+  claim result.cells.size == slots.size
+    or slot_at(slots, start, result.cells.size) is some(:attribute(_))
+
   var cells = List<Cell>(), at = start
   while cells.size < slots.size and slots[at] is :cell(cell) {
+    invariant cells.size <= slots.size and at < slots.size
+    invariant at == start + cells.size or at == start + cells.size - slots.size
+    invariant every offset in 0..cells.size {
+      slot_at(slots, start, offset) == Slot.cell(cells[offset])
+    }
+
     cells.push(cell)
     at = next(at, slots.size)
   }
@@ -47,14 +82,39 @@ fn read_field(slots: Buffer, start: Position, attribute: Attribute) -> Field {
   Field.new(start, attribute, cells)
 }
 
+// Returns the field that begins with the attribute at `at`, if there's one there.
+fn field_after(slots: Buffer, at: Position) -> Field? {
+  require at < slots.size
+  claim (result is not none) == (slots[at] is :attribute(_))
+  claim if result is some(field) {
+    field.start == (at + 1) % slots.size and is_whole(slots, field)
+  }
+
+  :attribute(attribute) = slots[at] else return none
+  field = read_field(slots, next(at, slots.size), attribute)
+  prove slot_at(slots, field.start, slots.size - 1) == slots[at]
+  field
+}
+
 // Returns the fields in the order of their attributes. A screen with no attributes is one input
 // field, since the clerk can type anywhere on it.
 pub fn split(slots: Buffer) -> List<Field> {
-  var fields = List<Field>()
-  for at, slot in slots {
-    if slot is :attribute(attribute) {
-      fields.push(read_field(slots, next(at, slots.size), attribute))
+  claim if slots.any(slot => slot is :attribute(_)) {
+    result.size == slots.count(slot => slot is :attribute(_))
+      and every field in result { is_whole(slots, field) }
+  } else {
+    result.size == 1 and result[0].cells.size == slots.size and has_cells_of(slots, result[0])
+  }
+
+  claim every at in 0..slots.size {
+    if slots[at] is :attribute(_) {
+      any field in result { field.start == (at + 1) % slots.size }
     }
+  }
+
+  var fields = List<Field>()
+  for at in 0..slots.size {
+    if field_after(slots, at) is some(field) { fields.push(field) }
   }
 
   if fields.is_empty() { fields.push(read_field(slots, 0, Attribute {})) }
