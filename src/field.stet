@@ -1,6 +1,6 @@
 // One field of a screen. No character of a hidden field is ever stored in one, so no later step can
 // reveal it.
-import ./protocol { Attribute, Position }
+import ./protocol { Attribute, Position, ScreenSize }
 
 pub type Author = host | clerk(form: Int)
 
@@ -29,4 +29,15 @@ pub fn Field.new(start: Position, attribute: Attribute, take cells: List<Cell>) 
   }
 
   Field { start, attribute, cells }
+}
+
+// How far `at` is from the first cell, going forward. The attribute is furthest.
+pub fn Field.offset_of(self, at: Position, screen_size: ScreenSize) -> Size {
+  (at - @start).floor_mod(screen_size)
+}
+
+// Whether `at` is one of the field's cells, or its attribute.
+pub fn Field.covers(self, at: Position, screen_size: ScreenSize) -> Bool {
+  offset = @offset_of(at, screen_size)
+  offset < @cells.size or offset == screen_size - 1
 }

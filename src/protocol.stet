@@ -20,3 +20,6 @@ pub type Order =
 
 // One transmission from the host. Its orders start at the first position.
 pub data Write { erases: Bool, orders: List<Order> }
+
+// What the terminal returned for one field. `at` should be the position of the field's first cell.
+pub data Entry { at: Position, text: List<Char> }

@@ -1,3 +1,4 @@
+import ./outcome { Flag, Irregularity }
 import ./protocol { Attribute, Order }
 
 const input: Order = :start_field(Attribute {})
@@ -76,4 +77,67 @@ test "uncovering a hidden field reveals nothing" {
   var screen = painted([hidden, text("pin"), :move_to(5), input])
   screen.update(orders)
   expect screen.sketch() == expected
+}
+
+fn entry(at: protocol.Position, characters: Str) -> Entry {
+  Entry { at, text: characters.char_list() }
+}
+
+fn flag(kind: Irregularity, at: protocol.Position, characters: Str) -> Flag {
+  Flag { kind, at, text: characters.char_list() }
+}
+
+fn Submission.flags(self) -> List<Flag> { @outcomes.flat_map(changed => changed.flags) }
+
+// The last field wraps.
+fn three_fields() -> Screen {
+  painted([:move_to(1), protected, text("No"), input, text("ab"), input, text("xyz")])
+}
+
+test "an unreturned field is kept, and a returned one is replaced or cleared" {
+  (entries, expected): (List<Entry>, Str) = each(
+    ([], "2:No 5:ab 8:xyz"),
+    ([entry(5, "c")], "2:No 5:c. 8:xyz"),
+    ([entry(5, "")], "2:No 5:.. 8:xyz"),
+    ([entry(8, "123"), entry(5, " ")], "2:No 5: . 8:123"),
+  )
+
+  var screen = three_fields()
+  expect screen.submit(entries, 1).flags() == []
+  expect screen.sketch() == expected
+}
+
+test "what the clerk typed outlasts later writes and replies, and stays the clerk's" {
+  var screen = three_fields()
+  _ = screen.submit([entry(5, "cd")], 1)
+  screen.update([:move_to(6), text("!")])
+  kept = screen.submit([], 2).outcomes[1]
+  expect kept.entered is none
+  expect kept.after.cells == [:character('c', :clerk(1)), :character('!', :host)]
+}
+
+test "an irregular entry is flagged" {
+  (entries, flagged, expected): (List<Entry>, Flag, Str) = each(
+    ([entry(2, "Ok")], flag(:protected_write, 2, "Ok"), "2:No 5:ab 8:xyz"),
+    ([entry(2, "No")], flag(:protected_write, 2, "No"), "2:No 5:ab 8:xyz"),
+    ([entry(2, "")], flag(:protected_write, 2, ""), "2:No 5:ab 8:xyz"),
+    ([entry(3, "Ok")], flag(:protected_write, 3, "O"), "2:No 5:ab 8:xyz"),
+    ([entry(1, "Ok")], flag(:protected_write, 1, ""), "2:No 5:ab 8:xyz"),
+    ([entry(0, "12")], flag(:misplaced, 0, "1"), "2:No 5:ab 8:xyz"),
+    ([entry(5, "1234")], flag(:too_long, 5, "12"), "2:No 5:12 8:xyz"),
+    ([entry(5, "12"), entry(5, "3")], flag(:superseded, 5, "12"), "2:No 5:3. 8:xyz"),
+  )
+
+  var screen = three_fields()
+  expect screen.submit(entries, 1).flags() == [flagged]
+  expect screen.sketch() == expected
+}
+
+test "a hidden field has no outcome, and a write into a protected one is still flagged" {
+  is_protected = each(false, true)
+  var screen = painted([:start_field(Attribute { is_protected, is_hidden: true })])
+  expect not screen.submit([], 1).wrote_unlisted_field
+  expect screen.submit([entry(1, "pin")], 2)
+    == Submission { outcomes: [], wrote_unlisted_field: is_protected }
+  expect screen.sketch() == "1:?????????"
 }
