@@ -36,7 +36,7 @@ fn typed_over(field: Field, text: [Char], form: Int) -> Field {
   Field.new(field.start, field.attribute, cells)
 }
 
-// `entries` are those of the reply that the field covers, in the order they were sent.
+// `entries` is the whole reply, in the order it was sent.
 pub fn of(field: Field, entries: [Entry], screen_size: ScreenSize, form: Int) -> Outcome {
   accepted = entries.find_last_where(entry => {
     not field.attribute.is_protected and entry.at == field.start
@@ -44,6 +44,7 @@ pub fn of(field: Field, entries: [Entry], screen_size: ScreenSize, form: Int) ->
 
   var flags = List<Flag>()
   for index, entry in entries {
+    if not field.covers(entry.at, screen_size) { continue }
     if irregularity(field, entry, accepted == index) is some(kind) {
       flags.push(Flag { kind, at: entry.at, text: text_inside(field, entry, screen_size) })
     }

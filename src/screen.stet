@@ -1,6 +1,6 @@
 // The terminal's screen between transmissions.
 import ./buffer { Buffer }
-import ./field { Field }
+import ./field { Cell, Field }
 import ./outcome { Outcome }
 import ./protocol { Entry, ScreenSize, Write }
 
@@ -24,30 +24,94 @@ pub type Submission {
   pub readonly outcomes: List<Outcome>,
   pub readonly wrote_unlisted_field: Bool,
 }
+  claim every changed in @outcomes {
+    not changed.before.attribute.is_hidden and not changed.after.attribute.is_hidden
+  }
 
-fn Screen.entries_for(self, field: Field, entries: [Entry]) -> List<Entry> {
-  entries.filter(entry => field.covers(entry.at, @size))
+// The field holds as much of `text` as fits, as the clerk's entry on this form, and nothing else.
+spec fn holds_only(field: Field, text: [Char], form: Int) -> Bool {
+  every offset in 0..field.cells.size {
+    if offset < text.size {
+      field.cells[offset] is :character(character, :clerk(author))
+        and character == text[offset]
+        and author == form
+    } else {
+      field.cells[offset] is :empty
+    }
+  }
+}
+
+spec fn is_last_for(field: Field, entries: [Entry], index: Int) -> Bool {
+  0 <= index < entries.size
+    and entries[index].at == field.start
+    and every later in index + 1..entries.size { entries[later].at != field.start }
+}
+
+// What SPEC.md says of a visible field.
+spec fn follows_rules(changed: Outcome, entries: [Entry], size: ScreenSize, form: Int) -> Bool {
+  Outcome { before, after, entered, flags } = changed
+  is_kept = before.attribute.is_protected or every entry in entries { entry.at != before.start }
+  is_violated = before.attribute.is_protected
+    and any entry in entries { before.covers(entry.at, size) }
+
+  after.start == before.start
+    and after.attribute == before.attribute
+    and after.cells.size == before.cells.size
+    and (entered is none) == is_kept
+    and (if is_kept { after == before })
+    and (every index in 0..entries.size {
+      if not is_kept and is_last_for(before, entries, index) {
+        holds_only(after, entries[index].text, form)
+          and entered is some(text)
+          and text == entries[index].text.first_items(before.cells.size)
+      }
+    })
+    and is_violated == flags.any(flag => flag.kind is :protected_write)
 }
 
 fn Screen.outcome_for(self, field: Field, entries: [Entry], form: Int) -> Outcome? {
+  claim (result is none) == field.attribute.is_hidden
+  claim if result is some(changed) {
+    changed.before == field and follows_rules(changed, entries, @size, form)
+  }
+
   if field.attribute.is_hidden { return none }
-  outcome.of(field, @entries_for(field, entries), @size, form)
+  outcome.of(field, entries, @size, form)
 }
 
 // Applies the entries of the reply that submitted form number `form`.
 pub fn Screen.submit(edit self, entries: [Entry], form: Int) -> Submission {
+  claim every changed in result.outcomes { follows_rules(changed, entries, @size, form) }
+
+  // Each visible field is reported, as it was and as it now is.
+  claim result.outcomes.map(changed => changed.before) == visible(old @fields)
+  claim result.outcomes.map(changed => changed.after) == visible(@fields)
+  claim result.wrote_unlisted_field == any field in old @fields {
+    field.attribute.is_hidden
+      and field.attribute.is_protected
+      and any entry in entries { field.covers(entry.at, @size) }
+  }
+
   wrote_unlisted_field = @fields.any(field => {
     field.attribute.is_hidden
       and field.attribute.is_protected
       and entries.any(entry => field.covers(entry.at, @size))
   })
 
-  var outcomes = List<Outcome>()
-  for index in 0..@fields.size {
-    changed = @outcome_for(@fields[index], entries, form) else continue
-    @fields[index] = changed.after
-    outcomes.push(changed)
+  var fields = List<Field>(), outcomes = List<Outcome>()
+  for field in @fields {
+    if @outcome_for(field, entries, form) is some(changed) {
+      fields.push(changed.after)
+      outcomes.push(changed)
+    } else {
+      fields.push(field)
+    }
   }
 
+  @fields = fields
   Submission { outcomes, wrote_unlisted_field }
+}
+
+spec fn visible(fields: [Field]) -> [Field] {
+  fields.filter(field => not field.attribute.is_hidden)
 }
