@@ -54,9 +54,37 @@ spec fn has_cells_of(slots: [Slot], field: Field) -> Bool {
 
 // The field holds everything from its own attribute to the next, wherever the screen ends.
 spec fn is_whole(slots: [Slot], field: Field) -> Bool {
-  slot_at(slots, field.start, -1) == Slot.attribute(field.attribute)
+  field.start < slots.size
+    and field.cells.size < slots.size
+    and slot_at(slots, field.start, -1) == Slot.attribute(field.attribute)
     and has_cells_of(slots, field)
     and slot_at(slots, field.start, field.cells.size) is some(:attribute(_))
+}
+
+// No position belongs to both a hidden field and a visible one.
+pub spec fn keeps_hidden_apart(fields: [Field], size: ScreenSize) -> Bool {
+  every first in fields {
+    every second in fields {
+      every at in 0..size {
+        if first.covers(at, size) and second.covers(at, size) {
+          first.attribute.is_hidden == second.attribute.is_hidden
+        }
+      }
+    }
+  }
+}
+
+proof fn never_overlap(slots: Buffer, first: Field, second: Field, at: Position) {
+  require is_whole(slots, first), is_whole(slots, second), at < slots.size
+  require first.covers(at, slots.size), second.covers(at, slots.size)
+  claim first.attribute == second.attribute
+
+  // If they differed, one field's attribute would lie among the other's cells.
+  forward = first.offset_of((second.start - 1).floor_mod(slots.size), slots.size)
+  back = second.offset_of((first.start - 1).floor_mod(slots.size), slots.size)
+  prove slot_at(slots, first.start, forward) == Slot.attribute(second.attribute)
+  prove slot_at(slots, second.start, back) == Slot.attribute(first.attribute)
+  prove forward >= first.cells.size and back >= second.cells.size
 }
 
 // Reads cells until it meets an attribute or has gone all the way round.
@@ -112,9 +140,23 @@ pub fn split(slots: Buffer) -> List<Field> {
     }
   }
 
+  claim keeps_hidden_apart(result, slots.size)
+
   var fields = List<Field>()
   for at in 0..slots.size {
     if field_after(slots, at) is some(field) { fields.push(field) }
+  }
+
+  prove every first in fields {
+    every second in fields {
+      every at in 0..slots.size {
+        if first.covers(at, slots.size) and second.covers(at, slots.size) {
+          first.attribute == second.attribute
+        }
+      }
+    }
+  } by {
+    never_overlap(slots, first, second, at)
   }
 
   if fields.is_empty() { fields.push(read_field(slots, 0, Attribute {})) }

@@ -33,6 +33,11 @@ pub fn Field.new(start: Position, attribute: Attribute, take cells: List<Cell>) 
 
 // How far `at` is from the first cell, going forward. The attribute is furthest.
 pub fn Field.offset_of(self, at: Position, screen_size: ScreenSize) -> Size {
+  claim result < screen_size
+  claim if at < screen_size and @start < screen_size {
+    result == if at >= @start { at - @start } else { at + screen_size - @start }
+  }
+
   (at - @start).floor_mod(screen_size)
 }
 

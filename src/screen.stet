@@ -1,10 +1,11 @@
 // The terminal's screen between transmissions.
 import ./buffer { Buffer }
-import ./field { Cell, Field }
+import ./field { Field }
 import ./outcome { Outcome }
 import ./protocol { Entry, ScreenSize, Write }
 
 pub type Screen { pub readonly size: ScreenSize, pub readonly fields: List<Field> }
+  claim buffer.keeps_hidden_apart(@fields, @size)
 
 pub fn Screen.new(size: ScreenSize) -> Screen {
   Screen { size, fields: buffer.split(buffer.blank(size)) }
@@ -47,6 +48,12 @@ spec fn is_last_for(field: Field, entries: [Entry], index: Int) -> Bool {
     and every later in index + 1..entries.size { entries[later].at != field.start }
 }
 
+spec fn has_same_shape(first: Field, second: Field) -> Bool {
+  first.start == second.start
+    and first.attribute == second.attribute
+    and first.cells.size == second.cells.size
+}
+
 // What SPEC.md says of a visible field.
 spec fn follows_rules(changed: Outcome, entries: [Entry], size: ScreenSize, form: Int) -> Bool {
   Outcome { before, after, entered, flags } = changed
@@ -54,9 +61,7 @@ spec fn follows_rules(changed: Outcome, entries: [Entry], size: ScreenSize, form
   is_violated = before.attribute.is_protected
     and any entry in entries { before.covers(entry.at, size) }
 
-  after.start == before.start
-    and after.attribute == before.attribute
-    and after.cells.size == before.cells.size
+  has_same_shape(after, before)
     and (entered is none) == is_kept
     and (if is_kept { after == before })
     and (every index in 0..entries.size {
@@ -99,7 +104,10 @@ pub fn Screen.submit(edit self, entries: [Entry], form: Int) -> Submission {
   })
 
   var fields = List<Field>(), outcomes = List<Outcome>()
-  for field in @fields {
+  for done, field in @fields {
+    invariant fields.size == done
+    invariant every index in 0..done { has_same_shape(fields[index], @fields[index]) }
+
     if @outcome_for(field, entries, form) is some(changed) {
       fields.push(changed.after)
       outcomes.push(changed)
@@ -114,4 +122,27 @@ pub fn Screen.submit(edit self, entries: [Entry], form: Int) -> Submission {
 
 spec fn visible(fields: [Field]) -> [Field] {
   fields.filter(field => not field.attribute.is_hidden)
+}
+
+// The replies are the same, but for the text that they address to hidden fields.
+spec fn differ_only_in_secrets(screen: Screen, first: [Entry], second: [Entry]) -> Bool {
+  first.size == second.size and every index in 0..first.size {
+    first[index].at == second[index].at
+      and first[index].at < screen.size
+      and (first[index].text == second[index].text or any field in screen.fields {
+        field.attribute.is_hidden and field.covers(first[index].at, screen.size)
+      })
+  }
+}
+
+// Whatever is typed in a hidden field, and however long it is, every field's outcome is the same.
+pub proof fn secrets_change_nothing(
+  screen: Screen,
+  field: Field,
+  first: [Entry],
+  second: [Entry],
+  form: Int,
+) {
+  require screen.fields.has(field), differ_only_in_secrets(screen, first, second)
+  claim screen.outcome_for(field, first, form) == screen.outcome_for(field, second, form)
 }
