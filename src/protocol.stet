@@ -1,4 +1,5 @@
 // What the host and the terminal send each other. README.md says how a session file spells it.
+import time
 
 // A block terminal's addresses have 14 bits.
 pub const max_screen_size = 16_384
@@ -23,3 +24,40 @@ pub data Write { erases: Bool, orders: List<Order> }
 
 // What the terminal returned for one field. `at` should be the position of the field's first cell.
 pub data Entry { at: Position, text: List<Char> }
+
+// The key that sent a reply. After `clear`, the terminal blanks its own screen.
+pub type SendKey = enter | function(FunctionKey) | attention(AttentionKey) | clear
+pub type FunctionKey = Int where 1 <= it <= 24
+pub type AttentionKey = Int where 1 <= it <= 3
+
+pub table key_name(key: SendKey) -> Text {
+  :enter             => "ENTER"
+  :function(number)  => "PF{number}"
+  :attention(number) => "PA{number}"
+  :clear             => "CLEAR"
+}
+
+pub table returns_fields(key: SendKey) -> Bool {
+  :enter or :function(_)  => true
+  :attention(_) or :clear => false
+}
+
+pub data Reply { key: SendKey, time: time.Timestamp?, entries: List<Entry> }
+
+pub data Layout { rows: ScreenSize, columns: ScreenSize } where rows * columns <= max_screen_size
+
+pub fn Layout.size(self) -> ScreenSize { @rows * @columns }
+
+// People count rows and columns from 1.
+pub fn Layout.position(self, row: Int, column: Int) -> Position? {
+  if 1 <= row <= @rows and 1 <= column <= @columns {
+    (row - 1) * @columns + column - 1
+  } else {
+    none
+  }
+}
+
+pub fn Layout.row(self, at: Position) -> Int { at / @columns + 1 }
+pub fn Layout.column(self, at: Position) -> Int { at % @columns + 1 }
+
+pub data Header { layout: Layout, title: Text? }
