@@ -80,9 +80,7 @@ fn ListedField.is_filler(self) -> Bool {
 pub fn ListedField.remarks(self) -> List<Text> {
   var remarks = List<Text>()
   if @wraps { remarks.push("wraps past the screen's end") }
-  for form in @carried_from {
-    remarks.push("displayed text that the clerk typed on form {form}")
-  }
+  for form in @carried_from { remarks.push("showed the clerk's entry from form {form}") }
 
   if @is_partly_withheld { remarks.push("some of what it displayed is withheld") }
   remarks
@@ -143,7 +141,9 @@ fn contents(cells: [Cell]) -> Text {
   text_of(cells[first..last + 1].map(character_of))
 }
 
-pub fn text_of(characters: [Char]) -> Text {
+pub fn glyph_text(glyphs: [Glyph]) -> Text { text_of(glyphs.map(glyph => glyph.character)) }
+
+fn text_of(characters: [Char]) -> Text {
   var text = ""
   for character in characters { text.push_char(character) }
   text

@@ -61,3 +61,5 @@ pub fn Layout.row(self, at: Position) -> Int { at / @columns + 1 }
 pub fn Layout.column(self, at: Position) -> Int { at % @columns + 1 }
 
 pub data Header { layout: Layout, title: Text? }
+
+pub fn Header.name(self) -> Str { @title else "Terminal session" }

@@ -1,6 +1,7 @@
 // Replays a session's records, and makes a form of each reply.
 import ./form { Form }
 import ./parser { Parser }
+import ./problem { Problem }
 import ./protocol { Layout, Reply, Write }
 import ./screen { Screen }
 
@@ -36,4 +37,19 @@ fn Session.submit(edit self, reply: Reply) -> Form {
   if form.is_flagged() { @flagged_count += 1 }
   if reply.key is :clear { @screen.paint(Write { erases: true, orders: [] }) }
   form
+}
+
+pub data Damage { line: Int, problem: Problem }
+
+pub Damage is Shown {
+  fn text(self) -> LogLine { "line {@line}: {@problem.message}" }
+}
+
+// How a replay ended. Every output closes with this.
+pub data Ending { forms: Int, flagged: Int, damage: Damage? }
+
+pub fn Ending.summary(self) -> Text {
+  counts = "{@forms.with_noun("form", "forms")}, {@flagged} flagged."
+  damage = @damage else return "End of session: {counts}"
+  "INCOMPLETE: the session is damaged at {damage}. Recovered before that: {counts}"
 }

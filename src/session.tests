@@ -5,9 +5,7 @@ fn forms(text: Str) -> List<Form> {
   text.lines().filter_map(line => session.read_line(line))
 }
 
-fn picture(page: Form) -> List<Text> {
-  page.rows.map(row => form.text_of(row.map(glyph => glyph.character)))
-}
+fn picture(page: Form) -> List<Text> { page.rows.map(row => form.glyph_text(row)) }
 
 const painting = """
   host erase

@@ -1,0 +1,86 @@
+// These tests run the real main on a simulated machine.
+import server/scenarios { CommandResult, check_all_or_nothing, read_file, run_command }
+
+const transfer: Str = embed "../examples/transfer.session"
+const transfer_text: Str = embed "../examples/transfer.txt"
+
+const sign_on = """
+  session 1 12
+  host erase
+    field protected "PIN" field input hidden
+  end
+  reply ENTER
+    at 1 6 "4921"
+  end
+
+  """
+
+fn with_tool(scene: fn()) {
+  files: [(Str, [u8])] = [
+    ("transfer", transfer),
+    ("clean", sign_on + "end session"),
+    ("old", "kept\n"),
+  ]
+  scenarios.run(main, autostart: false, files: files, scene)
+}
+
+test "prints the example's pages, and exits with 1 for its flag" with scenarios {
+  with_tool(() => {
+    expect run_command("transfer") == CommandResult {
+      exit_code: 1,
+      stdout: transfer_text,
+      stderr: "recover-forms: transfer: flagged forms: 1\n",
+    }
+
+    expect run_command("-", input: transfer.replace("\n", "\r\n")).stdout == transfer_text
+  })
+}
+
+test "--out saves the pages" with scenarios {
+  with_tool(() => {
+    expect run_command("clean --out old") == CommandResult {}
+    expect read_file("old") == run_command("clean").stdout
+  })
+}
+
+test "whatever fails, the output is the old one or the new one" with scenarios {
+  with_tool(() => check_all_or_nothing("clean --out old"))
+}
+
+test "a wrong command line overwrites nothing" with scenarios {
+  (arguments, message) = each(
+    ("clean --out ./clean", "--out names the session itself"),
+    ("old --out clean", "old: not a session: line 1: {Problem.bad_header.message}"),
+    ("absent --out clean", "\"absent\": no such file or folder"),
+  )
+
+  with_tool(() => {
+    expect run_command(arguments)
+      == CommandResult { exit_code: 2, stderr: "recover-forms: {message}\n" }
+    expect read_file("clean") == sign_on + "end session"
+  })
+}
+
+test "damage keeps the earlier forms, and is located without being quoted" with scenarios {
+  with_tool(() => {
+    result = run_command("-", input: sign_on + "reply ENTER\nat 1 6 \"4921\nend\nreply PF1\nend\n")
+    expect result.exit_code == 3
+    expect result.stderr == "recover-forms: -: line 9: a quotation mark isn't closed\n"
+    expect result.stdout == run_command("clean").stdout.replace(
+      "End of session:",
+      "INCOMPLETE: the session is damaged at line 9: a quotation mark isn't closed. Recovered before that:",
+    )
+  })
+}
+
+test "a session that's cut anywhere is never taken as complete" with scenarios {
+  whole = sign_on + "end session"
+  with_tool(
+    () => for size in "session 1 1".size..whole.size {
+      result = run_command("-", input: whole[..size])
+      expect result.exit_code == 3 and result.stdout.contains("INCOMPLETE")
+      expect result.stdout.contains("Form 1") == (size >= sign_on.size - 1)
+      expect not (result.stdout + result.stderr).contains("49")
+    }
+  )
+}

@@ -1,0 +1,50 @@
+// Writes forms as plain text, for a terminal, a printer or grep.
+import ./form { Form, ListedField }
+import ./protocol { Header }
+
+pub fn opening(header: Header) -> Text {
+  "{header.name()}\nA * marks each row in which the clerk entered text on that form.\n"
+}
+
+pub fn page(submitted: Form) -> Text {
+  var text = "\n{submitted.heading()}{if submitted.is_flagged() { " - FLAGGED" } else { "" }}\n"
+  text.add(picture(submitted))
+  for field in submitted.fields { text.add(listing(field)) }
+  if submitted.wrote_unlisted_field { text.add("  FLAG: {form.unlisted_message}\n") }
+  text
+}
+
+pub fn closing(summary: Str) -> Text { "\n{summary}\n" }
+
+fn picture(submitted: Form) -> Text {
+  width = max("{submitted.rows.size}".size, 3)
+  border = "{" ".repeat(width)} +{"-".repeat(submitted.rows[0].size)}+\n"
+  var text = copy border
+  for index, row in submitted.rows {
+    mark = if row.any(glyph => glyph.ink is :entered) { "*" } else { " " }
+    text.add("{"{index + 1}".pad_start(width)}{mark}|{form.glyph_text(row)}|\n")
+  }
+
+  text + border
+}
+
+// A value is always on one line, so that a search finds it even where the screen splits it.
+fn listing(field: ListedField) -> Text {
+  place = "{field.row},{field.column}".pad_end(6)
+  label = if field.label is some(name) { "{name} " } else { "" }
+  var remarks = field.remarks()
+  if field.entered is not none and not field.displayed.is_empty() {
+    remarks.insert(0, "was {quote(field.displayed)}")
+  }
+
+  var text = "  {place} {field.status.name.pad_end(9)} {label}{quote(field.submitted)}"
+  if not remarks.is_empty() { text.add(" ({remarks.join("; ")})") }
+  text.push('\n')
+  for flag in field.flags {
+    text.add("         FLAG: {quote(flag.text)} at {flag.row},{flag.column}: {flag.kind.message}\n")
+  }
+
+  text
+}
+
+fn quote(value: Str) -> Text { "\"{value.replace("\"", "\"\"")}\"" }
