@@ -1,18 +1,21 @@
 import cli
 import io
+import ./output { Format }
 import ./parser
 import ./problem { Problem }
 import ./protocol { Header }
 import ./session { Damage, Ending, Session }
-import ./text_pages
 
 // Rebuilds the forms that were submitted in a block-terminal session.
 data Options {
   session: cli.FileOrDash,  // the session file, or - for standard input
+  format: Format = :text,   // what to write
   out: cli.File?,           // write to FILE, and not to standard output
 }
 
-Options is cli.Cli { session as "SESSION", out as "-o --out FILE" }
+Options is cli.Cli {
+  session as "SESSION", format as "-f --format", out as "-o --out FILE"
+}
 
 type Refusal = not_a_session(Damage) | would_overwrite_session
 
@@ -32,12 +35,17 @@ fn read_header(edit lines: Lines) -> Header {
 }
 
 // Writes each form as soon as it's complete, so memory doesn't grow with the session's length.
-fn write_forms(edit lines: Lines, header: Header, add: fn([u8]) fails io.Error) -> Ending {
+fn write_forms(
+  edit lines: Lines,
+  header: Header,
+  format: Format,
+  add: fn([u8]) fails io.Error,
+) -> Ending {
   var replay = Session.new(header.layout), damage: Damage? = none
-  add(text_pages.opening(header))
+  add(format.opening(header))
   {
     while lines.next() is some(line) {
-      if replay.read_line(line) is some(submitted) { add(text_pages.page(submitted)) }
+      if replay.read_line(line) is some(submitted) { add(format.form(submitted)) }
     }
 
     replay.finish()
@@ -46,14 +54,14 @@ fn write_forms(edit lines: Lines, header: Header, add: fn([u8]) fails io.Error) 
   }
 
   ending = Ending { forms: replay.form_count, flagged: replay.flagged_count, damage }
-  add(text_pages.closing(ending.summary()))
+  add(format.closing(ending))
   ending
 }
 
 fn run(options: Options) -> Ending {
   source = options.session.path()
   target = options.out?.path()
-  if source is some(input) and target is some(output) and io.is_same_file(input, output) {
+  if source is some(from) and target is some(to) and io.is_same_file(from, to) {
     fail Refusal.would_overwrite_session
   }
 
@@ -64,7 +72,7 @@ fn run(options: Options) -> Ending {
   }
 
   var ending: Ending? = none
-  io.save_or_print(target, add => ending = write_forms(edit lines, header, add))
+  io.save_or_print(target, add => ending = write_forms(edit lines, header, options.format, add))
   ending else panic("a save that succeeds has run its closure")
 }
 

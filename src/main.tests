@@ -84,3 +84,33 @@ test "a session that's cut anywhere is never taken as complete" with scenarios {
     }
   )
 }
+
+test "the HTML marks who wrote what, and lists a wrapped value whole" with scenarios {
+  with_tool(() => {
+    html = run_command("transfer --format html").stdout
+    expect html.contains("From       <span class='input'>114-20931  </span>")
+    expect html.contains("<span class='entered'>7200.00</span>")
+    expect html.contains("<span class='carried'>7200.00</span>")
+    expect html.contains("<code class='entered'>Deposit for 12 Quayside Terrace</code>")
+    expect html.contains("<td>cleared</td>\n<td><code>SAME DAY</code></td>")
+    expect html.contains("FLAG: <code>Daily limit 9000.00</code> at 7,4")
+    expect html.count("FLAGGED") == 1 and html.ends_with("3 forms, 1 flagged.</p>\n")
+  })
+}
+
+test "a session can't put markup in the HTML" with scenarios {
+  input = """
+    session 1 20 "<b>"
+    host erase
+      field protected "<b>" field input "<b>"
+    end
+    reply ENTER
+      at 1 2 "<b>" at 1 6 "<b>"
+    end
+    """
+  with_tool(() => {
+    html = run_command("- -f html", input: input).stdout
+    expect not html.contains("<b>") and html.count("&lt;b&gt;") == 9
+    expect html.contains("<p class='damaged'>INCOMPLETE")
+  })
+}

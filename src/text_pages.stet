@@ -14,8 +14,6 @@ pub fn page(submitted: Form) -> Text {
   text
 }
 
-pub fn closing(summary: Str) -> Text { "\n{summary}\n" }
-
 fn picture(submitted: Form) -> Text {
   width = max("{submitted.rows.size}".size, 3)
   border = "{" ".repeat(width)} +{"-".repeat(submitted.rows[0].size)}+\n"
