@@ -1,5 +1,6 @@
 // A submitted form, as the outputs show it. It's built from a Submission alone, so it can know
 // nothing of hidden fields.
+import json { Json }
 import time
 import ./field { Cell, Field }
 import ./outcome { Irregularity, Outcome }
@@ -25,6 +26,8 @@ pub data ListedField {
   submitted: Text,
   flags: List<ListedFlag>,
 }
+
+pub ListedField is Json { writes_null = true }
 
 // Who put a character on the screen: the host, in a protected field or an input field, or the
 // clerk, on this form or an earlier one.

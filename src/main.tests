@@ -114,3 +114,50 @@ test "a session can't put markup in the HTML" with scenarios {
     expect html.contains("<p class='damaged'>INCOMPLETE")
   })
 }
+
+test "the JSON tells an unreturned field from a cleared one, and says if it's incomplete"
+    with scenarios {
+  input = """
+    session 1 6
+    host erase
+      field input "a" field input "b" field protected "c"
+    end
+    reply PF2
+      at 1 4 "" at 1 6 "d"
+    end
+    """
+  expected: List<Text> = [
+    `{"type":"session","title":null,"rows":1,"columns":6}`,
+    `{"type":"form","number":1,"key":"PF2","time":null,"is_flagged":true,`
+      + `"wrote_unlisted_field":false,"screen":[" a   c"],"fields":[`
+      + `{"row":1,"column":2,"size":1,"wraps":false,"label":null,"status":"kept","displayed":"a",`
+      + `"carried_from":[],"is_partly_withheld":false,"entered":null,"submitted":"a","flags":[]},`
+      + `{"row":1,"column":4,"size":1,"wraps":false,"label":null,"status":"cleared","displayed":"b",`
+      + `"carried_from":[],"is_partly_withheld":false,"entered":"","submitted":"","flags":[]},`
+      + `{"row":1,"column":6,"size":1,"wraps":false,"label":null,"status":"displayed","displayed":"c",`
+      + `"carried_from":[],"is_partly_withheld":false,"entered":null,"submitted":"c",`
+      + `"flags":[{"kind":"protected_write","row":1,"column":6,"text":"d"}]}]}`,
+    `{"type":"end","forms":1,"flagged":1,"is_complete":false,`
+      + `"damage":"line 8: the file ends before `
+      + "`end session`"
+      + `"}`,
+  ]
+  with_tool(() => {
+    expect run_command("- -f json", input: input).stdout == expected.join("\n") + "\n"
+  })
+}
+
+test "no format shows a hidden field" (format: Format) with scenarios {
+  with_tool(() => {
+    tampered = transfer.replace(`at 6 15 ""`, `at 6 15 "" at 7 31 "RISK GRADE A"`)
+    result = run_command("- -f {format.name}", input: tampered)
+    printed = result.stdout + result.stderr
+    expect printed.contains("MOKAFOR")
+    expect printed.contains(
+      if format is :json { `"wrote_unlisted_field":true` } else { "be shown" }
+    )
+    for secret in ["tulip", "4921", "RISK", "7,31", `"column":31`] {
+      expect not printed.contains(secret)
+    }
+  })
+}
