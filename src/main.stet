@@ -1,4 +1,5 @@
 import cli
+import file_details
 import io
 import ./output { Format }
 import ./parser
@@ -58,15 +59,24 @@ fn write_forms(
   ending
 }
 
-fn run(options: Options) -> Ending {
-  source = options.session.path()
-  target = options.out?.path()
-  if source is some(from) and target is some(to) and io.is_same_file(from, to) {
-    fail Refusal.would_overwrite_session
+// Refuses a session that the output would replace, even if it's redirected to standard input.
+fn open_session(source: Path?, target: Path?) -> io.Reader {
+  opened: io.File? = if source is some(path) { io.open(path) } else { io.open_stdin() }
+  file = take opened else return io.stdin()
+  if target is some(path) and file_details.metadata(path, true) is some(existing) {
+    if existing.is_same_file(file_details.metadata_of(file)) {
+      fail Refusal.would_overwrite_session
+    }
   }
 
+  (take file).into_reader()
+}
+
+fn run(options: Options) -> Ending {
+  target = options.out?.path()
+
   // The header comes first, so that naming the wrong file leaves the output untouched.
-  var lines = Lines { reader: io.reader_or_stdin(source) }
+  var lines = Lines { reader: open_session(options.session.path(), target) }
   header = read_header(edit lines) catch Problem(problem) {
     fail Refusal.not_a_session(Damage { line: lines.number, problem })
   }
