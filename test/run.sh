@@ -1,0 +1,51 @@
+#!/bin/sh
+# Checks the built program's streams, files and exit codes.
+set -eu
+
+expect_exit() {
+  expected=$1
+  shift
+  code=0
+  "$@" > out 2> err || code=$?
+  [ "$code" = "$expected" ] || { echo "$*: exited with $code, not $expected: $(cat err)"; exit 1; }
+}
+
+cat > good <<'END'
+session 2 10
+host erase
+  field protected "PIN" field input hidden at 2 1 field protected "To" field input
+end
+reply ENTER
+  at 1 6 "4921" at 2 5 "Zoë"
+end
+end session
+END
+
+for format in text html json; do
+  expect_exit 0 "$PROGRAM" good --format $format --out saved
+  expect_exit 0 "$PROGRAM" - --format $format < good
+  diff saved out
+  grep -q 'Zoë' out
+  if grep 4921 out; then exit 1; fi
+done
+
+sed 's/at 2 5/at 2 2/' good > flagged
+expect_exit 1 "$PROGRAM" flagged
+grep -q FLAG out
+
+sed '$d' good > cut
+expect_exit 3 "$PROGRAM" cut --out saved
+grep -q 'Zoë' saved
+grep -q INCOMPLETE saved
+
+# The session is never overwritten, even through a link.
+cp good original
+ln -s good link
+expect_exit 2 "$PROGRAM" good --out link
+expect_exit 2 "$PROGRAM" - --out good < good
+diff original good
+
+expect_exit 2 "$PROGRAM" absent
+expect_exit 2 "$PROGRAM" - < /dev/null
+expect_exit 2 "$PROGRAM" good --format pdf
+[ ! -c /dev/full ] || expect_exit 2 sh -c '"$PROGRAM" good > /dev/full'

@@ -1,0 +1,32 @@
+#!/bin/sh
+# Runs a long session, and the largest screen with as many fields as it can hold.
+set -eu
+
+awk 'BEGIN {
+  print "session 24 80"
+  for (form = 1; form <= 5000; form++) {
+    print "host erase"
+    for (row = 1; row <= 24; row++)
+      print "at", row, "1 field protected \"Item\" at", row, "20 field input at", row, "60 field protected"
+    print "end\nreply ENTER"
+    for (row = 1; row <= 24; row++) print "at", row, "21 \"value " form "\""
+    print "end"
+  }
+  print "end session"
+}' > long
+
+awk 'BEGIN {
+  print "session 128 128\nhost erase"
+  for (n = 0; n < 8192; n++) print "field input \"a\""
+  print "end\nreply ENTER"
+  for (n = 0; n < 8192; n++) print "at", int(n / 64) + 1, n % 64 * 2 + 2, "\"b\""
+  print "end\nend session"
+}' > crowded
+
+for format in text html json; do
+  "$PROGRAM" long --format $format > out
+  tail -n 1 out | grep -Eq '5,?000'
+  "$PROGRAM" crowded --format $format > out
+done
+
+[ "$(grep -o '"status":"entered"' out | wc -l)" -eq 8192 ]
