@@ -17,3 +17,27 @@
 5. A field that runs past the end of the screen is one whole field.
 6. What the host displayed is never passed off as the clerk's entry, nor the other way round.
 7. A damaged session never passes for a complete one.
+
+## Other rules
+- Every reply makes a form. A screen that was painted but never answered makes none.
+- CLEAR's form shows the screen just before it was blanked.
+- A screen with no fields is one input field, which starts at row 1, column 1.
+- Whether text is hidden is settled when each host write ends. Text that the host or the clerk later
+  puts in a visible field is shown, even if it's the same as a secret.
+- A write into a protected field is flagged even if it's empty or changes nothing. The flag gives the
+  text, as far as it lies inside that field.
+- Three other things are flagged in a visible input field. Text that isn't addressed to the field's
+  start isn't applied. Text that's too long is cut, and the excess isn't shown, since it might belong
+  to a hidden field. If a field is returned twice, the last value stands and the flag gives the other.
+- Those three aren't flagged in a hidden input field, since a flag could tell a secret's length.
+- All of a returned value counts as the clerk's, even a part that the host had filled in. On later
+  forms it's still the clerk's, until the host paints over it.
+- Fields are listed by where they start. A blank protected field isn't listed, unless it's flagged
+  or partly withheld.
+- A listed value keeps its spaces. Empty positions are dropped at its ends, and are spaces inside it.
+- An input field's label is a guess: the text of the protected field just before it on the same row.
+- Each Unicode code point takes one position, and quoted text can't have control characters.
+- Times are shown in UTC.
+- Reading stops at the first damaged line, since it's then unknown which fields are hidden. The
+  record that has that line is dropped. A message gives the line's number, and never its text.
+- `--out` replaces an existing file, but never the session that's being read.
