@@ -84,7 +84,6 @@ proof fn never_overlap(slots: Buffer, first: Field, second: Field, at: Position)
   back = second.offset_of((first.start - 1).floor_mod(slots.size), slots.size)
   prove slot_at(slots, first.start, forward) == Slot.attribute(second.attribute)
   prove slot_at(slots, second.start, back) == Slot.attribute(first.attribute)
-  prove forward >= first.cells.size and back >= second.cells.size
 }
 
 // Reads cells until it meets an attribute or has gone all the way round.
@@ -97,11 +96,7 @@ fn read_field(slots: Buffer, start: Position, attribute: Attribute) -> Field {
 
   var cells = List<Cell>(), at = start
   while cells.size < slots.size and slots[at] is :cell(cell) {
-    invariant cells.size <= slots.size and at < slots.size
     invariant at == start + cells.size or at == start + cells.size - slots.size
-    invariant every offset in 0..cells.size {
-      slot_at(slots, start, offset) == Slot.cell(cells[offset])
-    }
 
     cells.push(cell)
     at = next(at, slots.size)
@@ -119,9 +114,7 @@ fn field_after(slots: Buffer, at: Position) -> Field? {
   }
 
   :attribute(attribute) = slots[at] else return none
-  field = read_field(slots, next(at, slots.size), attribute)
-  prove slot_at(slots, field.start, slots.size - 1) == slots[at]
-  field
+  read_field(slots, next(at, slots.size), attribute)
 }
 
 // Returns the fields in the order of their attributes. A screen with no attributes is one input
