@@ -68,8 +68,9 @@ A reply's key is ENTER or PF1 to PF24, or else PA1 to PA3 or CLEAR, which return
 Proved, for every screen and reply:
 - When a painted screen is split into fields, each has everything from its start to the next field,
   even past the screen's end.
-- A reply leaves an unreturned field as it was. A returned, visible input field holds only the last
-  text that was returned for it, as far as that fits, and so is cleared if that text is empty.
+- A reply leaves a visible field as it was if it doesn't return it. A visible input field that it
+  does return holds only the last text returned for it, as far as that fits, and so is cleared if
+  that text is empty.
 - A reply never changes a visible protected field, and it's flagged as a protected write exactly when
   it addresses a protected field.
 - A hidden field stores no characters, and isn't among the fields that a reply's form is built from.
