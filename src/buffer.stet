@@ -86,6 +86,25 @@ proof fn never_overlap(slots: Buffer, first: Field, second: Field, at: Position)
   prove slot_at(slots, second.start, back) == Slot.attribute(first.attribute)
 }
 
+proof fn whole_fields_keep_apart(slots: Buffer, fields: [Field]) {
+  require every field in fields { is_whole(slots, field) }
+  claim keeps_hidden_apart(fields, slots.size)
+
+  prove every first in fields {
+    every second in fields {
+      every at in 0..slots.size {
+        if first.covers(at, slots.size) and second.covers(at, slots.size) {
+          first.attribute == second.attribute
+        }
+      }
+    }
+  } by {
+    if first.covers(at, slots.size) and second.covers(at, slots.size) {
+      never_overlap(slots, first, second, at)
+    }
+  }
+}
+
 // Reads cells until it meets an attribute or has gone all the way round.
 fn read_field(slots: Buffer, start: Position, attribute: Attribute) -> Field {
   require start < slots.size
@@ -140,17 +159,7 @@ pub fn split(slots: Buffer) -> List<Field> {
     if field_after(slots, at) is some(field) { fields.push(field) }
   }
 
-  prove every first in fields {
-    every second in fields {
-      every at in 0..slots.size {
-        if first.covers(at, slots.size) and second.covers(at, slots.size) {
-          first.attribute == second.attribute
-        }
-      }
-    }
-  } by {
-    never_overlap(slots, first, second, at)
-  }
+  proof whole_fields_keep_apart(slots, fields)
 
   if fields.is_empty() { fields.push(read_field(slots, 0, Attribute {})) }
 
