@@ -80,6 +80,7 @@ Only tested:
 - Reading session files, carrying out the host's orders, keeping fields across the host's writes, and
   turning fields into pages and lists. Generated sessions are compared with a plain model of a
   terminal, and each format is searched for their hidden text.
+- Which field an address falls in, which the proofs about replies rely on.
 - The other flags, the labels, the handling of damage, and that `--out` is replaced whole or not at all.
 
 Positions and arithmetic that aren't proved to be in range are checked at run time.
