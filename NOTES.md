@@ -22,6 +22,8 @@
 - Every reply makes a form. A screen that was painted but never answered makes none.
 - CLEAR's form shows the screen just before it was blanked.
 - A screen with no fields is one input field, which starts at row 1, column 1.
+- A field of size 0 can't be returned, so as an input field it's always `kept`. The position where it
+  would start holds the next field's attribute, and an entry that's addressed there is that field's.
 - Whether text is hidden is settled when each host write ends. Text that the host or the clerk later
   puts in a visible field is shown, even if it's the same as a secret.
 - A write into a protected field is flagged even if it's empty or changes nothing. The flag gives the

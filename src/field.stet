@@ -46,3 +46,7 @@ pub fn Field.covers(self, at: Position, screen_size: ScreenSize) -> Bool {
   offset = @offset_of(at, screen_size)
   offset < @cells.size or offset == screen_size - 1
 }
+
+// Whether `at` is the field's first cell. A field of size 0 has none, and its `start` is the next
+// field's attribute.
+pub fn Field.starts_at(self, at: Position) -> Bool { at == @start and not @cells.is_empty() }

@@ -23,7 +23,7 @@ fn text_inside(field: Field, entry: Entry, screen_size: ScreenSize) -> [Char] {
 
 fn irregularity(field: Field, entry: Entry, is_accepted: Bool) -> Irregularity? {
   if field.attribute.is_protected { return :protected_write }
-  if entry.at != field.start { return :misplaced }
+  if not field.starts_at(entry.at) { return :misplaced }
   if not is_accepted { return :superseded }
   if entry.text.size > field.cells.size { :too_long } else { none }
 }
@@ -39,7 +39,7 @@ fn typed_over(field: Field, text: [Char], form: Int) -> Field {
 // `entries` is the whole reply, in the order it was sent.
 pub fn of(field: Field, entries: [Entry], screen_size: ScreenSize, form: Int) -> Outcome {
   accepted = entries.find_last_where(entry => {
-    not field.attribute.is_protected and entry.at == field.start
+    not field.attribute.is_protected and field.starts_at(entry.at)
   })
 
   var flags = List<Flag>()

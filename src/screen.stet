@@ -57,7 +57,9 @@ spec fn has_same_shape(first: Field, second: Field) -> Bool {
 // What SPEC.md says of a visible field.
 spec fn follows_rules(changed: Outcome, entries: [Entry], size: ScreenSize, form: Int) -> Bool {
   Outcome { before, after, entered, flags } = changed
-  is_kept = before.attribute.is_protected or every entry in entries { entry.at != before.start }
+  is_kept = before.attribute.is_protected
+    or before.cells.size == 0
+    or every entry in entries { entry.at != before.start }
   is_violated = before.attribute.is_protected
     and any entry in entries { before.covers(entry.at, size) }
 

@@ -141,3 +141,11 @@ test "a hidden field has no outcome, and a write into a protected one is still f
     == Submission { outcomes: [], wrote_unlisted_field: is_protected }
   expect screen.sketch() == "1:?????????"
 }
+
+test "a screen that's just an attribute has nowhere to type" {
+  var screen = Screen.new(1)
+  screen.update([input])
+  submission = screen.submit([entry(0, "xy")], 1)
+  expect submission.outcomes[0].entered is none
+  expect submission.flags() == [flag(:misplaced, 0, "")]
+}

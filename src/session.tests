@@ -79,3 +79,11 @@ test "CLEAR blanks the screen, which then takes input anywhere" {
   expect pages[1].fields.map(field => (field.size, field.displayed, field.submitted))
     == [(36, "", "MENU")]
 }
+
+test "a field of size 0 doesn't take an entry for the next field's attribute" {
+  (next, is_flagged) = each(("protected", true), ("input", true), ("input hidden", false))
+  page = forms("host erase\nfield input field {next}\nend\nreply ENTER\nat 1 2 \"xy\"\nend")[0]
+  empty = page.fields[0]
+  expect empty.size == 0 and empty.status is :kept and empty.entered is none and empty.flags == []
+  expect page.is_flagged() == is_flagged
+}
