@@ -1,14 +1,21 @@
 // Replays generated sessions, from their text, beside a plain model of a terminal. Unlike the
 // program, the model keeps hidden text, and looks backward from each position to find its field.
-import ./form { Glyph, Ink, Status }
+import json
+import ./form { Glyph, Ink, ListedField, ListedFlag, Status }
+import ./outcome { Irregularity }
 import ./protocol { Layout }
 import ./session { Session }
 
-const columns = 4
-const size = 12
-const places: List<Int> = List.filled_by(size, at => at)
+table Shape  | rows: protocol.ScreenSize | columns: protocol.ScreenSize {
+  square     | 3                         | 4
+  wide       | 2                         | 6
+  one_row    | 1                         | 6
+  one_column | 4                         | 1
+  dot        | 1                         | 1
+}
 
-type Place = Int where 0 <= it < size
+// On a smaller screen, a place is taken modulo its size.
+type Place = Int where 0 <= it < 12
 type Length = Int where 0 <= it <= 5
 
 type HostOrder =
@@ -19,7 +26,7 @@ type HostOrder =
 
 // An aimed entry goes to the start of the field that its place is in, as a real one would.
 data ClerkEntry { place: Place, is_aimed: Bool, length: Length }
-type Step = erase | write(List<HostOrder>) | enter(List<ClerkEntry>)
+type Step = erase | write(List<HostOrder>) | enter(List<ClerkEntry>) | clear
 
 data Spot {
   is_attribute: Bool = false,
@@ -31,14 +38,24 @@ data Spot {
 }
 
 data Model {
-  spots: List<Spot> = List.filled(size, Spot {}),
+  shape: Shape,
+  size: Int,
+  spots: List<Spot>,
   lines: List<Text> = [],
   characters_made: u32 = 0,
   secrets: Set<Char> = Set(),
-  forms: Int = 0,
+  forms: List<Form> = [],
 }
 
-fn address(at: Int) -> Text { "{at / columns + 1} {at % columns + 1}" }
+fn Model.new(shape: Shape) -> Model {
+  size = shape.rows * shape.columns
+  Model { shape, size, spots: List.filled(size, Spot {}) }
+}
+
+fn Model.places(self) -> List<Int> { List.filled_by(@size, at => at) }
+fn Model.row(self, at: Int) -> Int { at / @shape.columns + 1 }
+fn Model.column(self, at: Int) -> Int { at % @shape.columns + 1 }
+fn Model.address(self, at: Int) -> Text { "{@row(at)} {@column(at)}" }
 
 // Every character is new, so one that shows up in an output can be traced.
 fn Model.fresh_text(edit self, length: Length) -> Text {
@@ -52,7 +69,7 @@ fn Model.fresh_text(edit self, length: Length) -> Text {
 }
 
 fn Model.attribute_at(self, at: Int) -> Int? {
-  places.map(back => (at + size - back) % size).first_where(p => @spots[p].is_attribute)
+  @places().map(back => (at + @size - back) % @size).first_where(p => @spots[p].is_attribute)
 }
 
 fn Model.attribute(self, at: Int) -> Spot {
@@ -60,18 +77,18 @@ fn Model.attribute(self, at: Int) -> Spot {
 }
 
 fn Model.start(self, at: Int) -> Int {
-  if @attribute_at(at) is some(found) { (found + 1) % size } else { 0 }
+  if @attribute_at(at) is some(found) { (found + 1) % @size } else { 0 }
 }
 
 // The cells of the field that `at` is in, in order.
 fn Model.cells(self, at: Int) -> List<Int> {
-  places
-    .map(offset => (@start(at) + offset) % size)
+  @places()
+    .map(offset => (@start(at) + offset) % @size)
     .filter(p => not @spots[p].is_attribute and @attribute_at(p) == @attribute_at(at))
 }
 
 fn Model.mark_secrets(edit self) {
-  for at in 0..size {
+  for at in 0..@size {
     if not @attribute(at).is_hidden { continue }
     @spots[at].is_secret = true
     if @spots[at].character is some(character) and character != '-' { @secrets.add(character) }
@@ -85,8 +102,8 @@ fn Model.write(edit self, orders: [HostOrder]) {
     var painted = List<Spot>()
     match order {
       :at(place) => {
-        @lines.push("at {address(place)}")
-        at = place
+        at = place % @size
+        @lines.push("at {@address(at)}")
       }
       :field(is_protected, is_hidden) => {
         kind = if is_protected { "protected" } else { "input" }
@@ -99,8 +116,8 @@ fn Model.write(edit self, orders: [HostOrder]) {
         for character in text.chars { painted.push(Spot { character }) }
       }
       :repeat(is_blank, stop) => {
-        @lines.push("repeat \"{if is_blank { "" } else { "-" }}\" until {address(stop)}")
-        while painted.is_empty() or (at + painted.size) % size != stop {
+        @lines.push("repeat \"{if is_blank { "" } else { "-" }}\" until {@address(stop % @size)}")
+        while painted.is_empty() or (at + painted.size) % @size != stop % @size {
           painted.push(if is_blank { Spot {} } else { Spot { character: '-' } })
         }
       }
@@ -108,7 +125,7 @@ fn Model.write(edit self, orders: [HostOrder]) {
 
     for spot in painted {
       @spots[at] = spot
-      at = (at + 1) % size
+      at = (at + 1) % @size
     }
   }
 
@@ -116,44 +133,74 @@ fn Model.write(edit self, orders: [HostOrder]) {
   @mark_secrets()
 }
 
-// What a form should say. Each input field is its address, size, status and submitted text.
-data Expected { glyphs: List<Glyph>, inputs: List<(Text, Int, Status, Text)>, is_flagged: Bool }
+// What one reply did to a field. `flags` has an item for each entry that addressed it.
+data Turn { entered: Text? = none, flags: List<ListedFlag?> = [], last_return: Int? = none }
 
-fn Model.enter(edit self, entries: [ClerkEntry]) -> Expected {
-  @forms += 1
-  @lines.push("reply ENTER")
-  var statuses = Map<Int, Status>(), is_flagged = false
+// Turns are kept by the position of the field's attribute, or by 0 if the screen has none.
+fn Model.field_key(self, at: Int) -> Int { @attribute_at(at) else 0 }
+
+fn Model.flag(self, kind: Irregularity, at: Int, text: Str) -> ListedFlag {
+  ListedFlag { kind, row: @row(at), column: @column(at), text }
+}
+
+fn Model.type_in(edit self, at: Int, characters: [Char], edit turn: Turn) {
+  cells = @cells(at)
+  room = if cells.find(at) is some(offset) { cells.size - offset } else { 0 }
+  inside = Text.from_chars(characters.first_items(room))
+  if @attribute(at).is_protected { return turn.flags.push(@flag(:protected_write, at, inside)) }
+  if cells.first() != at { return turn.flags.push(@flag(:misplaced, at, inside)) }
+
+  if turn.last_return is some(index) and turn.entered is some(earlier) {
+    turn.flags[index] = @flag(:superseded, at, earlier)
+  }
+
+  turn.entered = inside
+  turn.last_return = turn.flags.size
+  turn.flags.push(if characters.size > room { @flag(:too_long, at, inside) } else { none })
+  for offset, cell in cells {
+    @spots[cell] = if characters.get(offset) is some(character) {
+      Spot { character, typed_on: @forms.size + 1 }
+    } else {
+      Spot {}
+    }
+  }
+}
+
+fn Model.reply(edit self, key: Str, entries: [ClerkEntry]) {
+  before = copy self
+  @lines.push("reply {key}")
+  var turns = List.filled(@size, Turn {}), wrote_unlisted_field = false
   for entry in entries {
-    at = if entry.is_aimed { @start(entry.place) } else { entry.place }
+    at = if entry.is_aimed { @start(entry.place % @size) } else { entry.place % @size }
     text = @fresh_text(entry.length)
-    @lines.push("at {address(at)} \"{text}\"")
-
-    characters = text.char_list()
-    attribute = @attribute(at)
-    cells = @cells(at)
-    if attribute.is_hidden { @secrets.extend(characters) }
-    if attribute.is_protected or at != @start(at) {
-      if attribute.is_protected or not attribute.is_hidden { is_flagged = true }
-      continue
-    }
-
-    if not attribute.is_hidden and (statuses.has(at) or characters.size > cells.size) {
-      is_flagged = true
-    }
-
-    statuses[at] = if characters.is_empty() or cells.is_empty() { :cleared } else { :entered }
-    for offset, cell in cells {
-      @spots[cell] = if characters.get(offset) is some(character) {
-        Spot { character, typed_on: @forms }
-      } else {
-        Spot {}
-      }
+    @lines.push("at {@address(at)} \"{text}\"")
+    @type_in(at, text.char_list(), edit turns[@field_key(at)])
+    if @attribute(at).is_hidden {
+      @secrets.extend(text.char_list())
+      if @attribute(at).is_protected { wrote_unlisted_field = true }
     }
   }
 
   @lines.push("end")
   @mark_secrets()
-  Expected { glyphs: List.filled_by(size, at => @glyph(at)), inputs: @inputs(statuses), is_flagged }
+  fields = @places()
+    .filter(at => at == @field_key(at) and not @attribute(at).is_hidden)
+    .map(at => @listed(at, before, turns[at]))
+    .filter(field => {
+      field.status is not :displayed
+        or field.displayed != ""
+        or field.flags != []
+        or field.is_partly_withheld
+    })
+
+  @forms.push(Form {
+    number: @forms.size + 1,
+    key,
+    time: none,
+    rows: @places().chunks(@shape.columns).map(row => row.map(at => @glyph(at))),
+    fields: fields.sorted_by(field => field.row * @shape.columns + field.column),
+    wrote_unlisted_field,
+  })
 }
 
 fn Model.glyph(self, at: Int) -> Glyph {
@@ -163,47 +210,111 @@ fn Model.glyph(self, at: Int) -> Glyph {
   if spot.is_secret { return Glyph { ink: paper } }
   character = spot.character else ' '
   typed_on = spot.typed_on else return Glyph { character, ink: paper }
-  Glyph { character, ink: if typed_on == @forms { :entered } else { :carried } }
+  Glyph { character, ink: if typed_on == @forms.size + 1 { :entered } else { :carried } }
 }
 
-fn Model.inputs(self, statuses: Map<Int, Status>) -> List<(Text, Int, Status, Text)> {
-  places
-    .filter(at => at == @start(at) and not @spots[at].is_attribute)
-    .filter(at => not @attribute(at).is_hidden and not @attribute(at).is_protected)
-    .map(at => {
-      text: Text = form.glyph_text(@cells(at).map(cell => @glyph(cell))).trim()
-      (address(at), @cells(at).size, statuses.get(at) else :kept, text)
-    })
+// The generated text has no spaces, so those at the ends are empty positions.
+fn Model.text(self, cells: [Int]) -> Text {
+  Text.from_chars(cells.map(cell => @glyph(cell).character)).trim()
 }
 
-fn Model.send(edit self, edit replay: Session) -> List<Form> {
-  replace(edit @lines, []).filter_map(line => replay.read_line(line))
+// The visible protected text that's just left of the attribute at `at`, if the field starts on that
+// row too.
+fn Model.label(self, at: Int) -> Text? {
+  if not @spots[at].is_attribute or @spots[at].is_protected { return none }
+  if @column(at) == 1 or @column(at) == @shape.columns { return none }
+  if not @attribute(at - 1).is_protected { return none }
+  text = @text(@cells(at - 1).filter(cell => @row(cell) == @row(at) and cell < at))
+  if text == "" { none } else { text }
 }
 
-test "every form matches the model's, and no format shows a secret" (steps: List<Step>) {
-  var model = Model {}, replay = Session.new(Layout { rows: size / columns, columns })
+fn Model.listed(self, at: Int, before: Model, turn: Turn) -> ListedField {
+  cells = @cells(at)
+  held = cells.map(cell => before.spots[cell])
+  status: Status = match turn.entered {
+    none => if @attribute(at).is_protected { :displayed } else { :kept }
+    some(text) => if text == "" { :cleared } else { :entered }
+  }
+
+  ListedField {
+    row: @row(@start(at)),
+    column: @column(@start(at)),
+    size: cells.size,
+    wraps: not cells.is_sorted(),
+    label: @label(at),
+    status,
+    displayed: before.text(cells),
+    carried_from: @forms
+      .map(earlier => earlier.number)
+      .filter(number => held.any(spot => not spot.is_secret and spot.typed_on == number)),
+    is_partly_withheld: held.any(spot => spot.is_secret),
+    entered: turn.entered,
+    submitted: @text(cells),
+    flags: turn.flags.filter_map(flag => flag),
+  }
+}
+
+fn Model.take_step(edit self, step: Step) {
+  match step {
+    :erase => @lines.extend(["host erase", "end"])
+    :write(orders) => @write(orders)
+    :enter(entries) => @reply("ENTER", entries)
+    :clear => @reply("CLEAR", [])
+  }
+
+  if step is :erase | :clear { @spots = List.filled(@size, Spot {}) }
+}
+
+data JsonForm { is_flagged: Bool, fields: List<ListedField> }
+JsonForm is json.Json
+
+// Each format has to put the form's values and flags where a reader will look for them.
+fn expect_listed(submitted: Form) {
+  flag_count = submitted.fields.sum(field => field.flags.size)
+    + if submitted.wrote_unlisted_field { 1 } else { 0 }
+  expect json.decode<JsonForm>(Format.json.form(submitted))
+    == JsonForm { is_flagged: flag_count > 0, fields: submitted.fields }
+
+  text = Format.text.form(submitted)
+  html = Format.html.form(submitted)
+  for page in [text, html] {
+    expect page.count("FLAG:") == flag_count and page.contains("FLAGGED") == (flag_count > 0)
+    expect page.count("wraps past") == submitted.fields.count(field => field.wraps)
+    expect page.count("is withheld") == submitted.fields.count(field => field.is_partly_withheld)
+    expect page.count("entry from form") == submitted.fields.sum(field => field.carried_from.size)
+  }
+
+  for field in submitted.fields {
+    place = "{field.row},{field.column}"
+    line = text.lines().first_where(found => found.starts_with("  {place} ")) else panic("unlisted")
+    expect line.contains(" {field.status.name} ") and line.split('"').get(1) == field.submitted
+    expect line.contains("(was \"{field.displayed}\"")
+      == (field.entered is not none and field.displayed != "")
+
+    entered = if field.entered is some(typed) { "<code class='entered'>{typed}</code>" } else { "" }
+    expect html.contains(
+      "<td>{place}</td><td>{field.label else ""}</td><td>{field.status.name}</td>\n"
+        + "<td><code>{field.displayed}</code></td><td>{entered}</td>"
+    )
+  }
+}
+
+test "every form matches the model's, and no format shows a secret" (
+  shape: Shape,
+  steps: List<Step>,
+) {
+  var model = Model.new(shape)
+  var replay = Session.new(Layout { rows: shape.rows, columns: shape.columns })
   for step in steps + [Step.enter([])] {
-    match step {
-      :erase => {
-        model.spots = List.filled(size, Spot {})
-        model.lines.extend(["host erase", "end"])
-      }
-      :write(orders) => model.write(orders)
-      :enter(entries) => {
-        expected = model.enter(entries)
-        [submitted] = model.send(edit replay) else panic("each reply makes one form")
-        inputs = submitted.fields
-          .filter(field => field.status is not :displayed and field.size > 0)
-          .map(field => ("{field.row} {field.column}", field.size, field.status, field.submitted))
-        expect Expected {
-          glyphs: submitted.rows.flat_map(row => row),
-          inputs,
-          is_flagged: submitted.is_flagged(),
-        } == expected
+    earlier = model.forms.size
+    model.take_step(step)
+    made = replace(edit model.lines, []).filter_map(line => replay.read_line(line))
+    expect made == model.forms[earlier..]
 
-        for format in Format.all {
-          expect not format.form(submitted).chars.any(character => model.secrets.has(character))
-        }
+    for submitted in made {
+      expect_listed(submitted)
+      for format in Format.all {
+        expect not format.form(submitted).chars.any(character => model.secrets.has(character))
       }
     }
   }
