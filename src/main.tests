@@ -1,5 +1,6 @@
 // These tests run the real main on a simulated machine.
 import server/scenarios { CommandResult, check_all_or_nothing, read_file, run_command }
+import ./terminal_model { ClerkEntry, HostOrder, Model, Place, Shape, Step }
 
 const transfer: Str = embed "../examples/transfer.session"
 const transfer_text: Str = embed "../examples/transfer.txt"
@@ -158,6 +159,45 @@ test "no format shows a hidden field" (format: Format) with scenarios {
     )
     for secret in ["tulip", "4921", "RISK", "7,31", `"column":31`] {
       expect not printed.contains(secret)
+    }
+  })
+}
+
+fn session_text(shape: Shape, steps: [Step], other_secret: Text?) -> Text {
+  var model = Model { ..Model.new(shape), other_secret }
+  for step in steps { model.take_step(step) }
+  "session {shape.rows} {shape.columns}\n{model.lines.join("\n")}\n"
+}
+
+// Each session has a hidden field that both sides write in, with any steps before and after it.
+data SecretSession {
+  shape: Shape,
+  earlier: List<Step>,
+  place: Place,
+  is_protected: Bool,
+  later: List<Step>,
+  is_cut: Bool,
+}
+
+fn SecretSession.text(self, other_secret: Text?) -> Text {
+  orders: List<HostOrder> = [:at(@place), :field(@is_protected, true), :text(1)]
+  hiding: List<Step> = [
+    :write(orders),
+    :enter([ClerkEntry { place: @place, is_aimed: true, length: 2 }]),
+  ]
+  records = session_text(@shape, @earlier + hiding + @later + [Step.enter([])], other_secret)
+  if @is_cut { records } else { records + "end session\n" }
+}
+
+test "sessions that differ only in hidden text give the same output, messages and exit code" (
+  generated: SecretSession,
+  format: Format,
+) with scenarios {
+  with_tool(() => {
+    original = run_command("- -f {format.name}", input: generated.text(none))
+    expect (original.exit_code == 3) == generated.is_cut and original.exit_code != 2
+    for secret in ["", " ", `"é" # end <b>`, "x".repeat(300)] {
+      expect run_command("- -f {format.name}", input: generated.text(secret)) == original
     }
   })
 }

@@ -44,6 +44,8 @@ pub data Model {
   characters_made: u32 = 0,
   secrets: Set<Char> = Set(),
   forms: List<Form> = [],
+  // If this is set, the lines put it in hidden fields, in place of the text that was generated.
+  other_secret: Text? = none,
 }
 
 pub fn Model.new(shape: Shape) -> Model {
@@ -95,6 +97,7 @@ fn Model.mark_secrets(edit self) {
 }
 
 fn Model.write(edit self, orders: [HostOrder]) {
+  first_line = @lines.size
   @lines.push("host write")
   var at = 0
   for order in orders {
@@ -128,8 +131,28 @@ fn Model.write(edit self, orders: [HostOrder]) {
     }
   }
 
-  @lines.push("end")
   @mark_secrets()
+
+  // This line is for any other secret. It's always there, since damage is reported by line number.
+  @lines.push("")
+  if @other_secret is some(secret) { @swap_painted_secrets(first_line, secret) }
+  @lines.push("end")
+}
+
+fn quoted(text: Str) -> Text { `"` + text.replace(`"`, `""`) + `"` }
+
+// Changes each character that this write left hidden, and then paints as much of `secret` as fits
+// in each hidden field.
+fn Model.swap_painted_secrets(edit self, first_line: Int, secret: Str) {
+  for edit line in @lines[first_line..] {
+    line = Text.from_chars(line.chars.map(c => if @secrets.has(c) { '?' } else { c }))
+  }
+
+  for at in 0..@size {
+    if not @spots[at].is_hidden { continue }
+    fitting = Text.from_chars(secret.char_list().first_items(@cells(at).size))
+    @lines[@lines.size - 1].add(" at {@address(@start(at))} {quoted(fitting)}")
+  }
 }
 
 // What one reply did to a field. `flags` has an item for each entry that addressed it.
@@ -172,7 +195,8 @@ fn Model.reply(edit self, key: Str, entries: [ClerkEntry]) {
   for entry in entries {
     at = if entry.is_aimed { @start(entry.place % @size) } else { entry.place % @size }
     text = @fresh_text(entry.length)
-    @lines.push("at {@address(at)} \"{text}\"")
+    sent = if @attribute(at).is_hidden { @other_secret else text } else { text }
+    @lines.push("at {@address(at)} {quoted(sent)}")
     @type_in(at, text.char_list(), edit turns[@field_key(at)])
     if @attribute(at).is_hidden {
       @secrets.extend(text.char_list())

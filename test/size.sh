@@ -30,3 +30,20 @@ for format in text html json; do
 done
 
 [ "$(grep -o '"status":"entered"' out | wc -l)" -eq 8192 ]
+
+# Hidden text changes nothing, even if the host's fills the largest screen and the clerk's is far longer.
+with_secrets() {
+  printf 'session 128 128\nhost erase\nfield protected "PIN" field input hidden "'
+  head -c "$1" /dev/zero | tr '\0' h
+  printf '"\nend\nreply ENTER\nat 1 6 "'
+  head -c "$2" /dev/zero | tr '\0' c
+  printf '"\nend\nhost write\nat 1 5 field input\nend\nreply ENTER\nend\nend session\n'
+}
+
+with_secrets 0 0 > no_secrets
+with_secrets 16379 2000000 > long_secrets
+for format in text html json; do
+  "$PROGRAM" no_secrets --format $format > expected 2>&1
+  "$PROGRAM" long_secrets --format $format > out 2>&1
+  cmp expected out
+done
