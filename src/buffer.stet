@@ -1,5 +1,7 @@
 // The screen as the host addresses it: a ring of positions, in which an attribute takes up one
 // position and starts a field that runs to the next attribute.
+part proofs/buffer
+
 import ./field { Cell, Field }
 import ./protocol { Attribute, Order, Position, ScreenSize, max_screen_size }
 
@@ -61,48 +63,44 @@ spec fn is_whole(slots: [Slot], field: Field) -> Bool {
     and slot_at(slots, field.start, field.cells.size) is some(:attribute(_))
 }
 
-// No position belongs to both a hidden field and a visible one.
-pub spec fn keeps_hidden_apart(fields: [Field], size: ScreenSize) -> Bool {
-  every first in fields {
-    every second in fields {
+// Only the one field of a screen with no attributes has a cell in every position.
+pub spec fn fits(field: Field, size: ScreenSize) -> Bool {
+  field.start < size
+    and field.cells.size <= size
+    and if field.cells.size == size { field.start == 0 and field.attribute == Attribute {} }
+}
+
+pub spec fn leave_no_gap(fields: [Field], size: ScreenSize) -> Bool {
+  every at in 0..size {
+    any field in fields { field.covers(at, size) }
+  }
+}
+
+pub spec fn keep_apart(fields: [Field], size: ScreenSize) -> Bool {
+  every first in 0..fields.size {
+    every second in 0..fields.size {
       every at in 0..size {
-        if first.covers(at, size) and second.covers(at, size) {
-          first.attribute.is_hidden == second.attribute.is_hidden
-        }
+        if fields[first].covers(at, size) and fields[second].covers(at, size) { first == second }
       }
     }
   }
 }
 
-proof fn never_overlap(slots: Buffer, first: Field, second: Field, at: Position) {
-  require is_whole(slots, first), is_whole(slots, second), at < slots.size
-  require first.covers(at, slots.size), second.covers(at, slots.size)
-  claim first.attribute == second.attribute
-
-  // If they differed, one field's attribute would lie among the other's cells.
-  forward = first.offset_of((second.start - 1).floor_mod(slots.size), slots.size)
-  back = second.offset_of((first.start - 1).floor_mod(slots.size), slots.size)
-  prove slot_at(slots, first.start, forward) == Slot.attribute(second.attribute)
-  prove slot_at(slots, second.start, back) == Slot.attribute(first.attribute)
+// Each position belongs to exactly one of the fields.
+pub spec fn tile(fields: [Field], size: ScreenSize) -> Bool {
+  (every field in fields { fits(field, size) })
+    and leave_no_gap(fields, size)
+    and keep_apart(fields, size)
 }
 
-proof fn whole_fields_keep_apart(slots: Buffer, fields: [Field]) {
-  require every field in fields { is_whole(slots, field) }
-  claim keeps_hidden_apart(fields, slots.size)
+// Returns where the attribute that governs `at` is: the nearest one, looking backward from there.
+pub spec fn governor(slots: [Slot], at: Int) -> Int? {
+  slots.first_items(max(at + 1, 0)).find_last_where(slot => slot is :attribute(_))
+    else slots.find_last_where(slot => slot is :attribute(_))
+}
 
-  prove every first in fields {
-    every second in fields {
-      every at in 0..slots.size {
-        if first.covers(at, slots.size) and second.covers(at, slots.size) {
-          first.attribute == second.attribute
-        }
-      }
-    }
-  } by {
-    if first.covers(at, slots.size) and second.covers(at, slots.size) {
-      never_overlap(slots, first, second, at)
-    }
-  }
+spec fn attribute_position(field: Field, size: Int) -> Int {
+  if field.start == 0 { size - 1 } else { field.start - 1 }
 }
 
 // Reads cells until it meets an attribute or has gone all the way round.
@@ -152,14 +150,20 @@ pub fn split(slots: Buffer) -> List<Field> {
     }
   }
 
-  claim keeps_hidden_apart(result, slots.size)
+  claim tile(result, slots.size)
 
   var fields = List<Field>()
   for at in 0..slots.size {
+    invariant every field in fields { attribute_position(field, slots.size) < at }
+    invariant have_own_starts(fields)
+
     if field_after(slots, at) is some(field) { fields.push(field) }
   }
 
   proof whole_fields_keep_apart(slots, fields)
+  prove if not fields.is_empty() { leave_no_gap(fields, slots.size) } by {
+    whole_fields_leave_no_gap(slots, fields)
+  }
 
   if fields.is_empty() { fields.push(read_field(slots, 0, Attribute {})) }
 

@@ -43,6 +43,12 @@ pub fn Field.offset_of(self, at: Position, screen_size: ScreenSize) -> Size {
 
 // Whether `at` is one of the field's cells, or its attribute.
 pub fn Field.covers(self, at: Position, screen_size: ScreenSize) -> Bool {
+  claim if at < screen_size and @start < screen_size {
+    end = @start + @cells.size
+    is_attribute = at == if @start == 0 { screen_size - 1 } else { @start - 1 }
+    result == (is_attribute or @start <= at < end or at < end - screen_size)
+  }
+
   offset = @offset_of(at, screen_size)
   offset < @cells.size or offset == screen_size - 1
 }

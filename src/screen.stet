@@ -5,7 +5,7 @@ import ./outcome { Outcome }
 import ./protocol { Entry, ScreenSize, Write }
 
 pub type Screen { pub readonly size: ScreenSize, pub readonly fields: List<Field> }
-  claim buffer.keeps_hidden_apart(@fields, @size)
+  claim buffer.tile(@fields, @size)
 
 pub fn Screen.new(size: ScreenSize) -> Screen {
   Screen { size, fields: buffer.split(buffer.blank(size)) }

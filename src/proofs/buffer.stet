@@ -1,0 +1,61 @@
+part of buffer
+
+spec fn have_own_starts(fields: [Field]) -> Bool {
+  every second in 0..fields.size {
+    every first in 0..second { fields[first].start != fields[second].start }
+  }
+}
+
+// A whole field covers just the positions that its attribute governs.
+proof fn covers_what_it_governs(slots: Buffer, field: Field, at: Position) {
+  require is_whole(slots, field), at < slots.size
+  claim field.covers(at, slots.size)
+    == (governor(slots, at) == attribute_position(field, slots.size))
+
+  prove slots[attribute_position(field, slots.size)] is :attribute(_)
+
+  end = field.start + field.cells.size
+  prove slots[if end < slots.size { end } else { end - slots.size }] is :attribute(_)
+  if governor(slots, at) is some(found) {
+    prove slot_at(slots, field.start, field.offset_of(found, slots.size)) is some(:attribute(_))
+  }
+}
+
+proof fn whole_fields_keep_apart(slots: Buffer, fields: [Field]) {
+  require every field in fields { is_whole(slots, field) }
+  require have_own_starts(fields)
+  claim keep_apart(fields, slots.size)
+
+  prove every field in fields {
+    every at in 0..slots.size {
+      if field.covers(at, slots.size) {
+        governor(slots, at) == attribute_position(field, slots.size)
+      }
+    }
+  } by {
+    covers_what_it_governs(slots, field, at)
+  }
+}
+
+proof fn whole_fields_leave_no_gap(slots: Buffer, fields: [Field]) {
+  require fields.size > 0, every field in fields { is_whole(slots, field) }
+  require every at in 0..slots.size {
+    if slots[at] is :attribute(_) {
+      any field in fields { field.start == (at + 1) % slots.size }
+    }
+  }
+
+  claim leave_no_gap(fields, slots.size)
+
+  prove slots[attribute_position(fields[0], slots.size)] is :attribute(_)
+  prove every at in 0..slots.size {
+    any field in fields { field.covers(at, slots.size) }
+  } by {
+    if governor(slots, at) is some(found) {
+      prove slots[found] is :attribute(_)
+      if fields.first_where(field => field.start == (found + 1) % slots.size) is some(owner) {
+        covers_what_it_governs(slots, owner, at)
+      }
+    }
+  }
+}
