@@ -20,20 +20,100 @@ fn put(edit slots: Buffer, edit at: Position, slot: Slot) {
   at = next(at, slots.size)
 }
 
+// Where the host has got to after these orders.
+spec fn cursor(orders: [Order], size: ScreenSize) -> Int {
+  last = orders.last() else return 0
+  from = cursor(orders[..orders.size - 1], size)
+  match last {
+    :move_to(position) | :repeat(_, position) => position
+    :start_field(_) => (from + 1) % size
+    :text(characters) => (from + characters.size) % size
+  }
+}
+
+// Text that's longer than the screen paints over itself.
+spec fn painted_by_text(characters: [Char], from: Int, at: Int, size: ScreenSize) -> Slot? {
+  claim result is none | some(:cell(:character(_, :host)))
+
+  last = characters.last() else return none
+  if (from + characters.size - 1) % size == at { return Slot.cell(:character(last, :host)) }
+  painted_by_text(characters[..characters.size - 1], from, at, size)
+}
+
+spec fn painted_by(order: Order, from: Int, at: Int, size: ScreenSize) -> Slot? {
+  match order {
+    :move_to(_) => none
+    :start_field(attribute) => if at == from { Slot.attribute(attribute) } else { none }
+    :text(characters) => painted_by_text(characters, from, at, size)
+    :repeat(character, stop) => {
+      is_reached = if from < stop { from <= at < stop } else { at >= from or at < stop }
+      if not is_reached { return none }
+      Slot.cell(if character is some(shown) { :character(shown, :host) } else { :empty })
+    }
+  }
+}
+
+// The last thing that the orders paint at `at`, or none if they leave it alone.
+pub spec fn painted(orders: [Order], at: Int, size: ScreenSize) -> Slot? {
+  claim result is none | some(:attribute(_) | :cell(:empty | :character(_, :host)))
+
+  last = orders.last() else return none
+  earlier = orders[..orders.size - 1]
+  painted_by(last, cursor(earlier, size), at, size) else painted(earlier, at, size)
+}
+
 pub fn paint(edit slots: Buffer, orders: [Order]) {
+  require orders.all(order => order.is_on_screen(slots.size))
+  claim slots.size == old slots.size
+  claim every at in 0..slots.size {
+    slots[at] == (painted(orders, at, slots.size) else (old slots)[at])
+  }
+
+  spec size = slots.size
   var at: Position = 0
-  for order in orders {
+  for done, order in orders {
+    invariant slots.size == size and at < size and at == cursor(orders[..done], size)
+    invariant every other in 0..size {
+      slots[other] == (painted(orders[..done], other, size) else (old slots)[other])
+    }
+
+    spec from = at
+    spec before = slots
     match order {
       :move_to(position) => at = position
       :start_field(attribute) => put(edit slots, edit at, :attribute(attribute))
-      :text(characters) => for character in characters {
+      :text(characters) => for count, character in characters {
+        invariant slots.size == size and at == (from + count) % size
+        invariant every other in 0..size {
+          slots[other]
+            == (painted_by_text(characters[..count], from, other, size) else before[other])
+        }
+
         put(edit slots, edit at, :cell(:character(character, :host)))
       }
       :repeat(character, stop) => {
         cell: Cell = if character is some(shown) { :character(shown, :host) } else { :empty }
         count = (stop - at - 1).floor_mod(slots.size) + 1
-        for _ in 0..count { put(edit slots, edit at, :cell(cell)) }
+        prove count == if from < stop { stop - from } else { stop + size - from }
+        for filled in 0..count {
+          invariant slots.size == size
+            and at == if from + filled < size { from + filled } else { from + filled - size }
+          invariant every other in 0..size {
+            slots[other]
+              == if from <= other < from + filled or other < from + filled - size {
+                Slot.cell(cell)
+              } else {
+                before[other]
+              }
+          }
+
+          put(edit slots, edit at, :cell(cell))
+        }
       }
+    }
+
+    prove every other in 0..size {
+      slots[other] == (painted_by(order, from, other, size) else before[other])
     }
   }
 }

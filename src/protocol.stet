@@ -19,6 +19,13 @@ pub type Order =
   // character, it empties those positions.
   | repeat(character: Char?, stop: Position)
 
+pub fn Order.is_on_screen(self, size: ScreenSize) -> Bool {
+  match self {
+    :move_to(position) | :repeat(_, position) => position < size
+    :start_field(_) | :text(_) => true
+  }
+}
+
 // One transmission from the host. Its orders start at the first position.
 pub data Write { erases: Bool, orders: List<Order> }
 
