@@ -183,6 +183,26 @@ spec fn attribute_position(field: Field, size: Int) -> Int {
   if field.start == 0 { size - 1 } else { field.start - 1 }
 }
 
+pub spec fn attribute_at(slots: [Slot], at: Int) -> Attribute {
+  if governor(slots, at) is some(found) and slots.get(found) is some(:attribute(attribute)) {
+    attribute
+  } else {
+    Attribute {}
+  }
+}
+
+// What's kept of a position once a write has ended.
+pub spec fn concealed(slots: [Slot], at: Int) -> Slot? {
+  slot = slots.get(at) else return none
+  if slot is :cell(_) and attribute_at(slots, at).is_hidden { Slot.cell(:withheld) } else { slot }
+}
+
+// What a field has at a position that it covers.
+pub spec fn slot_of(field: Field, at: Position, size: ScreenSize) -> Slot {
+  cell = field.cells.get(field.offset_of(at, size)) else return :attribute(field.attribute)
+  :cell(cell)
+}
+
 // Reads cells until it meets an attribute or has gone all the way round.
 fn read_field(slots: Buffer, start: Position, attribute: Attribute) -> Field {
   require start < slots.size
@@ -214,6 +234,16 @@ fn field_after(slots: Buffer, at: Position) -> Field? {
   read_field(slots, next(at, slots.size), attribute)
 }
 
+// Wherever the field is, it has the buffer's contents, under the attribute that governs them.
+pub spec fn agrees_with(slots: Buffer, field: Field) -> Bool {
+  every at in 0..slots.size {
+    if field.covers(at, slots.size) {
+      field.attribute == attribute_at(slots, at)
+        and concealed(slots, at) == slot_of(field, at, slots.size)
+    }
+  }
+}
+
 // Returns the fields in the order of their attributes. A screen with no attributes is one input
 // field, since the clerk can type anywhere on it.
 pub fn split(slots: Buffer) -> List<Field> {
@@ -231,6 +261,7 @@ pub fn split(slots: Buffer) -> List<Field> {
   }
 
   claim tile(result, slots.size)
+  claim every field in result { agrees_with(slots, field) }
 
   var fields = List<Field>()
   for at in 0..slots.size {
@@ -241,6 +272,7 @@ pub fn split(slots: Buffer) -> List<Field> {
   }
 
   proof whole_fields_keep_apart(slots, fields)
+  prove every field in fields { agrees_with(slots, field) } by { whole_field_agrees(slots, field) }
   prove if not fields.is_empty() { leave_no_gap(fields, slots.size) } by {
     whole_fields_leave_no_gap(slots, fields)
   }
@@ -252,13 +284,50 @@ pub fn split(slots: Buffer) -> List<Field> {
 
 // Puts fields back where `split` found them.
 pub fn join(fields: [Field], size: ScreenSize) -> Buffer {
+  proved require tile(fields, size)
+  claim result.size == size
+  claim every field in fields { is_laid_out(result, field, size) }
+
   var slots: Buffer = blank(size)
-  for field in fields {
+  for done, field in fields {
+    invariant slots.size == size
+    invariant every index in 0..done { is_laid_out(slots, fields[index], size) }
+
+    spec before = slots
+
     // The one field of a screen with no attributes overwrites this with its last cell.
     var at: Position = (field.start - 1).floor_mod(size)
+    prove fits(field, size) and at == attribute_position(field, size)
     put(edit slots, edit at, :attribute(field.attribute))
-    for cell in field.cells { put(edit slots, edit at, :cell(cell)) }
+    for count, cell in field.cells {
+      invariant slots.size == size and at < size
+      invariant at == field.start + count or at == field.start + count - size
+      invariant every other in 0..size {
+        slots[other]
+          == if field.offset_of(other, size) < count {
+            slot_of(field, other, size)
+          } else if other == attribute_position(field, size) {
+            Slot.attribute(field.attribute)
+          } else {
+            before[other]
+          }
+      }
+
+      put(edit slots, edit at, :cell(cell))
+    }
+
+    prove every other in 0..size {
+      if not field.covers(other, size) { slots[other] == before[other] }
+    }
+
+    prove is_laid_out(slots, field, size)
   }
 
   slots
+}
+
+pub spec fn is_laid_out(slots: [Slot], field: Field, size: ScreenSize) -> Bool {
+  every at in 0..size {
+    if field.covers(at, size) { slots.get(at) == slot_of(field, at, size) }
+  }
 }

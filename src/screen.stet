@@ -1,22 +1,67 @@
 // The terminal's screen between transmissions.
-import ./buffer { Buffer }
+import ./buffer { Buffer, Slot }
 import ./field { Field }
 import ./outcome { Outcome }
-import ./protocol { Entry, ScreenSize, Write }
+import ./protocol { Entry, Position, ScreenSize, Write }
 
 pub type Screen { pub readonly size: ScreenSize, pub readonly fields: List<Field> }
   claim buffer.tile(@fields, @size)
 
+// What the one field that covers `at` has there.
+pub spec fn Screen.slot(self, at: Position) -> Slot {
+  owner = @fields.first_where(field => field.covers(at, @size)) else return :cell(:empty)
+  buffer.slot_of(owner, at, @size)
+}
+
+pub spec fn Screen.hides(self, at: Position) -> Bool {
+  any field in @fields { field.attribute.is_hidden and field.covers(at, @size) }
+}
+
 pub fn Screen.new(size: ScreenSize) -> Screen {
+  claim result.size == size and every at in 0..size { result.slot(at) is :cell(:empty) }
+
   Screen { size, fields: buffer.split(buffer.blank(size)) }
+}
+
+// What's at a position after a write's orders, before anything is hidden.
+pub spec fn Screen.written(self, write: Write, at: Position) -> Slot {
+  under = if write.erases { Slot.cell(:empty) } else { @slot(at) }
+  buffer.painted(write.orders, at, @size) else under
 }
 
 // What's hidden is settled when a write ends, since the host may paint text before the attribute
 // that governs it.
 pub fn Screen.paint(edit self, write: Write) {
+  claim @size == old @size
+  claim every at in 0..@size {
+    written = (old self).written(write, at)
+    @slot(at) == if written is :cell(_) and @hides(at) { Slot.cell(:withheld) } else { written }
+  }
+
+  // No write uncovers a secret, whatever it does to the attributes around it.
+  claim every at in 0..@size {
+    if (old self).slot(at) is :cell(:withheld) and buffer.painted(write.orders, at, @size) is none {
+      @slot(at) is :cell(:withheld) or (write.erases and @slot(at) is :cell(:empty))
+    }
+  }
+
+  // No write puts words in the clerk's mouth, or takes the clerk's for the host's.
+  claim every at in 0..@size {
+    if @slot(at) is :cell(:character(_, author)) and @slot(at) != (old self).slot(at) {
+      author is :host and buffer.painted(write.orders, at, @size) == @slot(at)
+    }
+  }
+
   var slots: Buffer = if write.erases { buffer.blank(@size) } else { buffer.join(@fields, @size) }
+  prove every at in 0..@size {
+    slots[at] == if write.erases { Slot.cell(:empty) } else { @slot(at) }
+  }
+
   buffer.paint(edit slots, write.orders)
+  prove every at in 0..@size { slots[at] == @written(write, at) }
   @fields = buffer.split(slots)
+  prove every at in 0..@size { buffer.concealed(slots, at) == @slot(at) }
+  prove every at in 0..@size { buffer.attribute_at(slots, at).is_hidden == @hides(at) }
 }
 
 // All that the outputs are told about a reply. `wrote_unlisted_field` flags a write into a field

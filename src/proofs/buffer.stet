@@ -59,3 +59,14 @@ proof fn whole_fields_leave_no_gap(slots: Buffer, fields: [Field]) {
     }
   }
 }
+
+proof fn whole_field_agrees(slots: Buffer, field: Field) {
+  require is_whole(slots, field)
+  claim agrees_with(slots, field)
+
+  prove every at in 0..slots.size {
+    if field.covers(at, slots.size) { field.attribute == attribute_at(slots, at) }
+  } by {
+    covers_what_it_governs(slots, field, at)
+  }
+}
