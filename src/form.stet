@@ -46,12 +46,105 @@ pub data Form {
 
 pub const unlisted_message = "the reply wrote into a protected field that can't be shown"
 
+pub spec fn spells(text: Str, characters: [Char]) -> Bool {
+  utf8_chars(text) == characters.map(character => Int(character))
+}
+
+// The text runs from the cells' first character to their last, with a space for each gap.
+pub spec fn reads_as(text: Str, cells: [Cell]) -> Bool {
+  skipped = cells.find_where(cell => cell is :character(_, _)) else 0
+  codes = utf8_chars(text)
+  end = skipped + codes.size
+  end <= cells.size and every offset in skipped..cells.size {
+    if cells[offset] is :character(character, _) {
+      offset < end and codes[offset - skipped] == Int(character)
+    } else {
+      offset >= end or (offset < end - 1 and codes[offset - skipped] == ' ')
+    }
+  }
+}
+
+pub spec fn is_place(layout: Layout, row: Int, column: Int, at: Int) -> Bool {
+  1 <= column <= layout.columns and (row - 1) * layout.columns + column - 1 == at
+}
+
+// What the list says of where a field is, what it held before the clerk's turn, and who wrote that.
+pub spec fn describes(listed: ListedField, field: Field, layout: Layout) -> Bool {
+  is_place(layout, listed.row, listed.column, field.start)
+    and listed.size == field.cells.size
+    and listed.wraps == (field.start + field.cells.size > layout.rows * layout.columns)
+    and reads_as(listed.displayed, field.cells)
+    and listed.is_partly_withheld == field.cells.any(cell => cell is :withheld)
+    and (every cell in field.cells {
+      if cell is :character(_, :clerk(number)) { listed.carried_from.has(number) }
+    })
+    and every number in listed.carried_from {
+      any cell in field.cells { cell is :character(_, :clerk(author)) and author == number }
+    }
+}
+
+pub spec fn lists(listed: ListedField, changed: Outcome, layout: Layout) -> Bool {
+  describes(listed, changed.before, layout)
+    and reads_as(listed.submitted, changed.after.cells)
+    and (listed.status is :displayed) == changed.before.attribute.is_protected
+    and (if changed.entered is some(characters) {
+      listed.entered is some(text)
+        and spells(text, characters)
+        and (listed.status is :displayed
+          or listed.status == if characters.size == 0 { Status.cleared } else { Status.entered })
+    } else {
+      listed.entered is none and listed.status is :displayed | :kept
+    })
+    and listed.flags.size == changed.flags.size
+    and every index, flag in changed.flags {
+      shown = listed.flags[index]
+      shown.kind == flag.kind
+        and is_place(layout, shown.row, shown.column, flag.at)
+        and spells(shown.text, flag.text)
+    }
+}
+
+// Only a protected field may be left off the list, and only if there's nothing to tell of it.
+pub spec fn must_be_listed(changed: Outcome) -> Bool {
+  not changed.before.attribute.is_protected
+    or changed.flags.size > 0
+    or has_contents(changed.before)
+}
+
+pub spec fn has_contents(field: Field) -> Bool {
+  any cell in field.cells {
+    cell is :withheld or (cell is :character(character, _) and not is_blank_char(Int(character)))
+  }
+}
+
 pub fn Form.new(layout: Layout, number: Int, reply: Reply, submission: Submission) -> Form {
+  claim result.number == number
+  claim every listed in result.fields {
+    any changed in submission.outcomes { lists(listed, changed, layout) }
+  }
+
+  claim every changed in submission.outcomes {
+    if must_be_listed(changed) {
+      any listed in result.fields { lists(listed, changed, layout) }
+    }
+  }
+
+  claim result.fields.size == submission.outcomes.count(changed => must_be_listed(changed))
+  claim result.wrote_unlisted_field == submission.wrote_unlisted_field
+  claim result.is_flagged()
+    == (submission.wrote_unlisted_field
+      or submission.outcomes.any(changed => changed.flags.size > 0))
+
   outcomes = submission.outcomes
   fields = List.filled_by(outcomes.size, index => {
     previous = outcomes[(index - 1).floor_mod(outcomes.size)]
     list_field(layout, outcomes[index], previous.before)
   })
+
+  prove every index in 0..outcomes.size { lists(fields[index], outcomes[index], layout) }
+  prove every index in 0..outcomes.size {
+    fields[index].is_filler() != must_be_listed(outcomes[index])
+  }
 
   Form {
     number,
@@ -90,6 +183,9 @@ pub fn ListedField.remarks(self) -> List<Text> {
 }
 
 fn list_field(layout: Layout, changed: Outcome, previous: Field) -> ListedField {
+  claim lists(result, changed, layout)
+  claim result.is_filler() != must_be_listed(changed)
+
   field = changed.before
   ListedField {
     row: layout.row(field.start),
@@ -139,6 +235,11 @@ fn character_of(cell: Cell) -> Char {
 
 // Leaves out the unused cells at either end. Those between characters become spaces.
 fn contents(cells: [Cell]) -> Text {
+  claim reads_as(result, cells)
+  claim result.is_blank() == every cell in cells {
+    if cell is :character(character, _) { is_blank_char(Int(character)) }
+  }
+
   first = cells.find_where(cell => cell is :character(_, _)) else return ""
   last = cells.find_last_where(cell => cell is :character(_, _)) else return ""
   text_of(cells[first..last + 1].map(character_of))
@@ -147,6 +248,8 @@ fn contents(cells: [Cell]) -> Text {
 pub fn glyph_text(glyphs: [Glyph]) -> Text { text_of(glyphs.map(glyph => glyph.character)) }
 
 fn text_of(characters: [Char]) -> Text {
+  claim spells(result, characters)
+
   var text = ""
   for character in characters { text.push_char(character) }
   text
