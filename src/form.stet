@@ -2,9 +2,10 @@
 // nothing of hidden fields.
 import json { Json }
 import time
+import ./buffer
 import ./field { Cell, Field }
 import ./outcome { Irregularity, Outcome }
-import ./protocol { Layout, Reply }
+import ./protocol { Layout, Position, Reply, ScreenSize }
 import ./screen { Submission }
 
 // A protected field is `displayed`. An input field is `kept` if the terminal didn't return it.
@@ -117,8 +118,50 @@ pub spec fn has_contents(field: Field) -> Bool {
   }
 }
 
+// The glyph has the cell's character, in its author's ink.
+pub spec fn depicts(glyph: Glyph, slot: buffer.Slot, number: Int) -> Bool {
+  match slot {
+    :cell(:character(character, :clerk(author))) => {
+      glyph.character == character
+        and glyph.ink == if author == number { Ink.entered } else { Ink.carried }
+    }
+    :cell(:character(character, :host)) =>
+      glyph.character == character and glyph.ink is :fixed | :input
+    :cell(:empty | :withheld) | :attribute(_) =>
+      glyph.character == ' ' and glyph.ink is :fixed | :input
+  }
+}
+
+pub spec fn has_cell_at(field: Field, at: Position, size: ScreenSize) -> Bool {
+  field.offset_of(at, size) < field.cells.size
+}
+
+// The glyph shows what the reply left at `at`, or is blank if no visible field has a cell there.
+pub spec fn is_drawn(
+  glyph: Glyph,
+  at: Position,
+  outcomes: [Outcome],
+  size: ScreenSize,
+  number: Int,
+) -> Bool {
+  owner = outcomes.last_where(changed => has_cell_at(changed.after, at, size))
+    else return glyph == Glyph {}
+  depicts(glyph, buffer.slot_of(owner.after, at, size), number)
+}
+
+pub spec fn glyph_at(rows: [List<Glyph>], at: Position, layout: Layout) -> Glyph? {
+  row = rows.get(at / layout.columns) else return none
+  row.get(at % layout.columns)
+}
+
 pub fn Form.new(layout: Layout, number: Int, reply: Reply, submission: Submission) -> Form {
+  proved require every changed in submission.outcomes { buffer.fits(changed.after, layout.size()) }
   claim result.number == number
+  claim every at in 0..layout.size() {
+    glyph_at(result.rows, at, layout) is some(glyph)
+      and is_drawn(glyph, at, submission.outcomes, layout.size(), number)
+  }
+
   claim every listed in result.fields {
     any changed in submission.outcomes { lists(listed, changed, layout) }
   }
@@ -265,16 +308,44 @@ fn ink_of(cell: Cell, field: Field, number: Int) -> Ink {
 
 // Attributes and hidden fields are left blank, as they were on the terminal.
 fn draw(layout: Layout, outcomes: [Outcome], number: Int) -> List<List<Glyph>> {
-  var glyphs = List.filled(layout.size(), Glyph {})
-  for changed in outcomes {
+  proved require every changed in outcomes { buffer.fits(changed.after, layout.size()) }
+  claim every at in 0..layout.size() {
+    glyph_at(result, at, layout) is some(glyph)
+      and is_drawn(glyph, at, outcomes, layout.size(), number)
+  }
+
+  size = layout.size()
+  var glyphs = List.filled(size, Glyph {})
+  for done, changed in outcomes {
+    invariant glyphs.size == size
+    invariant every at in 0..size { is_drawn(glyphs[at], at, outcomes[..done], size, number) }
+
     field = changed.after
+    spec before = glyphs
     for offset, cell in field.cells {
-      glyphs[(field.start + offset) % layout.size()] = Glyph {
+      invariant glyphs.size == size
+      invariant every at in 0..size {
+        if field.offset_of(at, size) < offset {
+          depicts(glyphs[at], buffer.slot_of(field, at, size), number)
+        } else {
+          glyphs[at] == before[at]
+        }
+      }
+
+      glyphs[(field.start + offset) % size] = Glyph {
         character: character_of(cell),
         ink: ink_of(cell, field, number),
       }
     }
   }
 
-  glyphs.chunks(layout.columns).map(row => copy row)
+  in_rows(glyphs, layout)
+}
+
+fn in_rows(glyphs: [Glyph], layout: Layout) -> List<List<Glyph>> {
+  require glyphs.size == layout.size()
+  claim every at in 0..glyphs.size { glyph_at(result, at, layout) == glyphs[at] }
+
+  width = layout.columns
+  List.filled_by(layout.rows, row => copy glyphs[row * width..(row + 1) * width])
 }

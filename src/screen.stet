@@ -138,6 +138,11 @@ pub fn Screen.submit(edit self, entries: [Entry], form: Int) -> Submission {
   // Each visible field is reported, as it was and as it now is.
   claim result.outcomes.map(changed => changed.before) == visible(old @fields)
   claim result.outcomes.map(changed => changed.after) == visible(@fields)
+
+  // No field moves, so what was hidden still is.
+  claim @size == old @size and @fields.size == old @fields.size
+  claim every index, field in @fields { has_same_shape(field, (old @fields)[index]) }
+
   claim result.wrote_unlisted_field == any field in old @fields {
     field.attribute.is_hidden
       and field.attribute.is_protected

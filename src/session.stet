@@ -12,6 +12,7 @@ pub type Session {
   pub readonly form_count: Int = 0,
   pub readonly flagged_count: Int = 0,
 }
+  claim @screen.size == @layout.size()
 
 pub fn Session.new(layout: Layout) -> Session {
   Session { layout, parser: Parser.new(layout), screen: Screen.new(layout.size()) }
