@@ -87,6 +87,7 @@ pub spec fn describes(listed: ListedField, field: Field, layout: Layout) -> Bool
 pub spec fn lists(listed: ListedField, changed: Outcome, layout: Layout) -> Bool {
   describes(listed, changed.before, layout)
     and reads_as(listed.submitted, changed.after.cells)
+    and (if changed.after == changed.before { listed.submitted == listed.displayed })
     and (listed.status is :displayed) == changed.before.attribute.is_protected
     and (if changed.entered is some(characters) {
       listed.entered is some(text)

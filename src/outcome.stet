@@ -36,14 +36,135 @@ fn typed_over(field: Field, text: [Char], form: Int) -> Field {
   Field.new(field.start, field.attribute, cells)
 }
 
+pub spec fn is_last_for(field: Field, entries: [Entry], index: Int) -> Bool {
+  0 <= index < entries.size
+    and entries[index].at == field.start
+    and every later in index + 1..entries.size { entries[later].at != field.start }
+}
+
+// A working terminal returns only input fields, each once, from its first cell and within its size.
+spec fn is_regular(field: Field, entries: [Entry], index: Int) -> Bool {
+  not field.attribute.is_protected
+    and field.cells.size > 0
+    and is_last_for(field, entries, index)
+    and entries[index].text.size <= field.cells.size
+}
+
+pub spec fn has_irregular_entry(field: Field, entries: [Entry], size: ScreenSize) -> Bool {
+  any index, entry in entries {
+    field.covers(entry.at, size) and not is_regular(field, entries, index)
+  }
+}
+
+// The field holds as much of `text` as fits, as the clerk's entry on this form, and nothing else.
+pub spec fn holds_only(field: Field, text: [Char], form: Int) -> Bool {
+  every offset in 0..field.cells.size {
+    if offset < text.size {
+      field.cells[offset] is :character(character, :clerk(author))
+        and character == text[offset]
+        and author == form
+    } else {
+      field.cells[offset] is :empty
+    }
+  }
+}
+
+pub spec fn has_same_shape(first: Field, second: Field) -> Bool {
+  first.start == second.start
+    and first.attribute == second.attribute
+    and first.cells.size == second.cells.size
+}
+
+// What SPEC.md says of a visible field.
+pub spec fn follows_rules(changed: Outcome, entries: [Entry], size: ScreenSize, form: Int) -> Bool {
+  Outcome { before, after, entered, flags } = changed
+  is_kept = before.attribute.is_protected
+    or before.cells.size == 0
+    or every entry in entries { entry.at != before.start }
+  is_violated = before.attribute.is_protected
+    and any entry in entries { before.covers(entry.at, size) }
+
+  has_same_shape(after, before)
+    and (entered is none) == is_kept
+    and (if is_kept { after == before })
+    and (every index in 0..entries.size {
+      if not is_kept and is_last_for(before, entries, index) {
+        holds_only(after, entries[index].text, form)
+          and entered is some(text)
+          and text == entries[index].text.first_items(before.cells.size)
+      }
+    })
+    and is_violated == flags.any(flag => flag.kind is :protected_write)
+    and (flags.size > 0) == has_irregular_entry(before, entries, size)
+}
+
+spec fn is_irregular(field: Field, entries: [Entry], size: ScreenSize, index: Int) -> Bool {
+  entries.get(index) is some(entry)
+    and field.covers(entry.at, size)
+    and not is_regular(field, entries, index)
+}
+
+spec fn irregular_indexes(field: Field, entries: [Entry], size: ScreenSize, count: Int) -> [Int] {
+  range_list(0, count).filter(index => is_irregular(field, entries, size, index))
+}
+
+spec fn is_flag_for(
+  flag: Flag,
+  field: Field,
+  entries: [Entry],
+  size: ScreenSize,
+  index: Int,
+) -> Bool {
+  entry = entries.get(index) else return false
+  is_input = not field.attribute.is_protected
+  is_at_start = field.cells.size > 0 and entry.at == field.start
+  room = max(field.cells.size - field.offset_of(entry.at, size), 0)
+  flag.at == entry.at and flag.text == entry.text.first_items(room) and match flag.kind {
+    :protected_write => not is_input
+    :misplaced => is_input and not is_at_start
+    :superseded => is_input and is_at_start and not is_last_for(field, entries, index)
+    :too_long => is_input and is_at_start and is_last_for(field, entries, index)
+  }
+}
+
+// There's one flag for each irregular entry among the first `count`, in order.
+spec fn are_flags_for(
+  flags: [Flag],
+  field: Field,
+  entries: [Entry],
+  size: ScreenSize,
+  count: Int,
+) -> Bool {
+  indexes = irregular_indexes(field, entries, size, count)
+  flags.size == indexes.size
+    and every number, flag in flags { is_flag_for(flag, field, entries, size, indexes[number]) }
+}
+
 // `entries` is the whole reply, in the order it was sent.
 pub fn of(field: Field, entries: [Entry], screen_size: ScreenSize, form: Int) -> Outcome {
+  proved require not field.attribute.is_hidden
+  claim result.before == field and follows_rules(result, entries, screen_size, form)
+  claim are_flags_for(result.flags, field, entries, screen_size, entries.size)
+
   accepted = entries.find_last_where(entry => {
     not field.attribute.is_protected and field.starts_at(entry.at)
   })
 
+  prove every index, entry in entries {
+    (irregularity(field, entry, accepted == index) is none) == is_regular(field, entries, index)
+  }
+
   var flags = List<Flag>()
   for index, entry in entries {
+    invariant are_flags_for(flags, field, entries, screen_size, index)
+    invariant every flag in flags {
+      (flag.kind is :protected_write) == field.attribute.is_protected
+    }
+
+    invariant (flags.size > 0) == any earlier in 0..index {
+      field.covers(entries[earlier].at, screen_size) and not is_regular(field, entries, earlier)
+    }
+
     if not field.covers(entry.at, screen_size) { continue }
     if irregularity(field, entry, accepted == index) is some(kind) {
       flags.push(Flag { kind, at: entry.at, text: text_inside(field, entry, screen_size) })
@@ -53,4 +174,42 @@ pub fn of(field: Field, entries: [Entry], screen_size: ScreenSize, form: Int) ->
   index = accepted else return Outcome { before: field, after: field, entered: none, flags }
   entered = text_inside(field, entries[index], screen_size)
   Outcome { before: field, after: typed_over(field, entered, form), entered, flags }
+}
+
+// A field's outcome doesn't depend on the text that's addressed to other fields.
+pub proof fn ignores_other_text(
+  field: Field,
+  first: [Entry],
+  second: [Entry],
+  size: ScreenSize,
+  form: Int,
+) {
+  require not field.attribute.is_hidden, first.size == second.size
+  require every index, entry in first {
+    entry.at == second[index].at
+      and if field.covers(entry.at, size) { entry.text == second[index].text }
+  }
+
+  claim of(field, first, size, form) == of(field, second, size, form)
+
+  prove every index in 0..first.size {
+    is_last_for(field, first, index) == is_last_for(field, second, index)
+  }
+
+  prove every index in 0..first.size {
+    is_irregular(field, first, size, index) == is_irregular(field, second, size, index)
+  }
+
+  filter_same(
+    range_list(0, first.size),
+    index => is_irregular(field, first, size, index),
+    index => is_irregular(field, second, size, index),
+  )
+  prove irregular_indexes(field, first, size, first.size)
+    == irregular_indexes(field, second, size, first.size)
+  prove of(field, first, size, form).flags == of(field, second, size, form).flags
+
+  if first.find_last_where(entry => entry.at == field.start) is some(index) {
+    prove is_last_for(field, first, index)
+  }
 }

@@ -74,57 +74,10 @@ pub type Submission {
     not changed.before.attribute.is_hidden and not changed.after.attribute.is_hidden
   }
 
-// The field holds as much of `text` as fits, as the clerk's entry on this form, and nothing else.
-spec fn holds_only(field: Field, text: [Char], form: Int) -> Bool {
-  every offset in 0..field.cells.size {
-    if offset < text.size {
-      field.cells[offset] is :character(character, :clerk(author))
-        and character == text[offset]
-        and author == form
-    } else {
-      field.cells[offset] is :empty
-    }
-  }
-}
-
-spec fn is_last_for(field: Field, entries: [Entry], index: Int) -> Bool {
-  0 <= index < entries.size
-    and entries[index].at == field.start
-    and every later in index + 1..entries.size { entries[later].at != field.start }
-}
-
-spec fn has_same_shape(first: Field, second: Field) -> Bool {
-  first.start == second.start
-    and first.attribute == second.attribute
-    and first.cells.size == second.cells.size
-}
-
-// What SPEC.md says of a visible field.
-spec fn follows_rules(changed: Outcome, entries: [Entry], size: ScreenSize, form: Int) -> Bool {
-  Outcome { before, after, entered, flags } = changed
-  is_kept = before.attribute.is_protected
-    or before.cells.size == 0
-    or every entry in entries { entry.at != before.start }
-  is_violated = before.attribute.is_protected
-    and any entry in entries { before.covers(entry.at, size) }
-
-  has_same_shape(after, before)
-    and (entered is none) == is_kept
-    and (if is_kept { after == before })
-    and (every index in 0..entries.size {
-      if not is_kept and is_last_for(before, entries, index) {
-        holds_only(after, entries[index].text, form)
-          and entered is some(text)
-          and text == entries[index].text.first_items(before.cells.size)
-      }
-    })
-    and is_violated == flags.any(flag => flag.kind is :protected_write)
-}
-
 fn Screen.outcome_for(self, field: Field, entries: [Entry], form: Int) -> Outcome? {
   claim (result is none) == field.attribute.is_hidden
   claim if result is some(changed) {
-    changed.before == field and follows_rules(changed, entries, @size, form)
+    changed.before == field and outcome.follows_rules(changed, entries, @size, form)
   }
 
   if field.attribute.is_hidden { return none }
@@ -133,7 +86,7 @@ fn Screen.outcome_for(self, field: Field, entries: [Entry], form: Int) -> Outcom
 
 // Applies the entries of the reply that submitted form number `form`.
 pub fn Screen.submit(edit self, entries: [Entry], form: Int) -> Submission {
-  claim every changed in result.outcomes { follows_rules(changed, entries, @size, form) }
+  claim every changed in result.outcomes { outcome.follows_rules(changed, entries, @size, form) }
 
   // Each visible field is reported, as it was and as it now is.
   claim result.outcomes.map(changed => changed.before) == visible(old @fields)
@@ -141,7 +94,7 @@ pub fn Screen.submit(edit self, entries: [Entry], form: Int) -> Submission {
 
   // No field moves, so what was hidden still is.
   claim @size == old @size and @fields.size == old @fields.size
-  claim every index, field in @fields { has_same_shape(field, (old @fields)[index]) }
+  claim every index, field in @fields { outcome.has_same_shape(field, (old @fields)[index]) }
 
   claim result.wrote_unlisted_field == any field in old @fields {
     field.attribute.is_hidden
@@ -158,7 +111,7 @@ pub fn Screen.submit(edit self, entries: [Entry], form: Int) -> Submission {
   var fields = List<Field>(), outcomes = List<Outcome>()
   for done, field in @fields {
     invariant fields.size == done
-    invariant every index in 0..done { has_same_shape(fields[index], @fields[index]) }
+    invariant every index in 0..done { outcome.has_same_shape(fields[index], @fields[index]) }
 
     if @outcome_for(field, entries, form) is some(changed) {
       fields.push(changed.after)
@@ -197,4 +150,8 @@ pub proof fn secrets_change_nothing(
 ) {
   require screen.fields.has(field), differ_only_in_secrets(screen, first, second)
   claim screen.outcome_for(field, first, form) == screen.outcome_for(field, second, form)
+
+  if not field.attribute.is_hidden {
+    outcome.ignores_other_text(field, first, second, screen.size, form)
+  }
 }

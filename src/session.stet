@@ -1,8 +1,12 @@
 // Replays a session's records, and makes a form of each reply.
-import ./form { Form }
+part proofs/session
+
+import ./field { Field }
+import ./form { Form, ListedField, Status }
+import ./outcome { Outcome }
 import ./parser { Parser }
 import ./problem { Problem }
-import ./protocol { Layout, Reply, Write }
+import ./protocol { Entry, Layout, Reply, Write }
 import ./screen { Screen }
 
 pub type Session {
@@ -26,18 +30,87 @@ pub fn Session.read_line(edit self, line: [u8]) -> Form? {
       @screen.paint(write)
       none
     }
-    :terminal(reply) => @submit(reply)
+    :terminal(reply) => {
+      submitted = @submit(reply)
+      if reply.key is :clear { @screen.paint(Write { erases: true, orders: [] }) }
+      submitted
+    }
   }
 }
 
 pub fn Session.finish(self) { @parser.finish() }
 
+// What a reader is told of a visible field, in terms of the screen and the reply alone.
+spec fn reports(listed: ListedField, field: Field, entries: [Entry], layout: Layout) -> Bool {
+  is_protected = field.attribute.is_protected
+  returned = entries.last_where(entry => entry.at == field.start)
+  has_right_value = if not is_protected and field.cells.size > 0 and returned is some(entry) {
+    typed = entry.text.first_items(field.cells.size)
+    listed.status == (if entry.text.size == 0 { Status.cleared } else { Status.entered })
+      and listed.entered is some(entered)
+      and form.spells(entered, typed)
+      and form.spells(listed.submitted, typed)
+  } else {
+    listed.status == (if is_protected { Status.displayed } else { Status.kept })
+      and listed.entered is none
+      and listed.submitted == listed.displayed
+  }
+
+  form.describes(listed, field, layout)
+    and has_right_value
+    and listed.flags.any(flag => flag.kind is :protected_write)
+      == (is_protected and any entry in entries { field.covers(entry.at, layout.size()) })
+    and (listed.flags.size > 0) == outcome.has_irregular_entry(field, entries, layout.size())
+}
+
 fn Session.submit(edit self, reply: Reply) -> Form {
+  claim @layout == old @layout and result.number == @form_count == old @form_count + 1
+
+  // Only visible fields are listed, and the only ones left out are blank, protected and unflagged.
+  claim every listed in result.fields {
+    any field in old @screen.fields {
+      not field.attribute.is_hidden and reports(listed, field, reply.entries, @layout)
+    }
+  }
+
+  claim every field in old @screen.fields {
+    if not field.attribute.is_hidden
+        and (not field.attribute.is_protected
+          or form.has_contents(field)
+          or outcome.has_irregular_entry(field, reply.entries, @screen.size)) {
+      any listed in result.fields { reports(listed, field, reply.entries, @layout) }
+    }
+  }
+
+  // Any irregular entry flags the form, except in a hidden input field, and nothing else does.
+  claim result.is_flagged() == any field in old @screen.fields {
+    (field.attribute.is_protected or not field.attribute.is_hidden)
+      and outcome.has_irregular_entry(field, reply.entries, @screen.size)
+  }
+
+  claim @flagged_count == old @flagged_count + if result.is_flagged() { 1 } else { 0 }
+
+  // The picture is the screen as the reply left it.
+  claim every at in 0..@screen.size {
+    form.glyph_at(result.rows, at, @layout) is some(glyph)
+      and form.depicts(glyph, @screen.slot(at), result.number)
+  }
+
   @form_count += 1
-  form = Form.new(@layout, @form_count, reply, @screen.submit(reply.entries, @form_count))
-  if form.is_flagged() { @flagged_count += 1 }
-  if reply.key is :clear { @screen.paint(Write { erases: true, orders: [] }) }
-  form
+  submission = @screen.submit(reply.entries, @form_count)
+  submitted = Form.new(@layout, @form_count, reply, submission)
+  prove every listed in submitted.fields {
+    every changed in submission.outcomes {
+      if form.lists(listed, changed, @layout) {
+        reports(listed, changed.before, reply.entries, @layout)
+      }
+    }
+  } by {
+    listing_follows_reply(listed, changed, reply.entries, @layout, @form_count)
+  }
+
+  if submitted.is_flagged() { @flagged_count += 1 }
+  submitted
 }
 
 pub data Damage { line: Int, problem: Problem }
