@@ -244,6 +244,33 @@ pub spec fn agrees_with(slots: Buffer, field: Field) -> Bool {
   }
 }
 
+spec fn attribute_positions(slots: [Slot], count: Int) -> [Int] {
+  range_list(0, count).filter(at => slots.get(at) is some(:attribute(_)))
+}
+
+// There's a whole field for each attribute, in order, or one for a screen that has none.
+pub spec fn are_fields_of(slots: [Slot], fields: [Field]) -> Bool {
+  positions = attribute_positions(slots, slots.size)
+  if positions.size > 0 {
+    fields.map(field => attribute_position(field, slots.size)) == positions
+      and every field in fields { is_whole(slots, field) }
+  } else {
+    fields.size == 1
+      and fields[0].start == 0
+      and fields[0].attribute == Attribute {}
+      and fields[0].cells.size == slots.size
+      and has_cells_of(slots, fields[0])
+  }
+}
+
+// The buffers are the same, but for the cells of their hidden fields.
+pub spec fn differ_only_in_secrets(first: [Slot], second: [Slot]) -> Bool {
+  first.size == second.size and every at in 0..first.size {
+    first[at] == second[at]
+      or (first[at] is :cell(_) and second[at] is :cell(_) and attribute_at(first, at).is_hidden)
+  }
+}
+
 // Returns the fields in the order of their attributes. A screen with no attributes is one input
 // field, since the clerk can type anywhere on it.
 pub fn split(slots: Buffer) -> List<Field> {
@@ -260,12 +287,15 @@ pub fn split(slots: Buffer) -> List<Field> {
     }
   }
 
+  claim are_fields_of(slots, result)
   claim tile(result, slots.size)
   claim every field in result { agrees_with(slots, field) }
 
   var fields = List<Field>()
   for at in 0..slots.size {
     invariant every field in fields { attribute_position(field, slots.size) < at }
+    invariant fields.map(field => attribute_position(field, slots.size))
+      == attribute_positions(slots, at)
     invariant have_own_starts(fields)
 
     if field_after(slots, at) is some(field) { fields.push(field) }

@@ -5,7 +5,7 @@ import time
 import ./buffer
 import ./field { Cell, Field }
 import ./outcome { Irregularity, Outcome }
-import ./protocol { Layout, Position, Reply, ScreenSize }
+import ./protocol { Layout, Position, ScreenSize, SendKey }
 import ./screen { Submission }
 
 // A protected field is `displayed`. An input field is `kept` if the terminal didn't return it.
@@ -155,7 +155,13 @@ pub spec fn glyph_at(rows: [List<Glyph>], at: Position, layout: Layout) -> Glyph
   row.get(at % layout.columns)
 }
 
-pub fn Form.new(layout: Layout, number: Int, reply: Reply, submission: Submission) -> Form {
+pub fn Form.new(
+  layout: Layout,
+  number: Int,
+  key: SendKey,
+  sent: time.Timestamp?,
+  submission: Submission,
+) -> Form {
   proved require every changed in submission.outcomes { buffer.fits(changed.after, layout.size()) }
   claim result.number == number
   claim every at in 0..layout.size() {
@@ -192,8 +198,8 @@ pub fn Form.new(layout: Layout, number: Int, reply: Reply, submission: Submissio
 
   Form {
     number,
-    key: protocol.key_name(reply.key),
-    time: reply.time,
+    key: protocol.key_name(key),
+    time: sent,
     rows: draw(layout, outcomes, number),
     fields: fields
       .filter(field => not field.is_filler())

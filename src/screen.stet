@@ -29,10 +29,14 @@ pub spec fn Screen.written(self, write: Write, at: Position) -> Slot {
   buffer.painted(write.orders, at, @size) else under
 }
 
+pub spec fn Screen.all_written(self, write: Write) -> [Slot] {
+  range_list(0, @size).map(at => @written(write, at))
+}
+
 // What's hidden is settled when a write ends, since the host may paint text before the attribute
 // that governs it.
 pub fn Screen.paint(edit self, write: Write) {
-  claim @size == old @size
+  claim @size == old @size and buffer.are_fields_of((old self).all_written(write), @fields)
   claim every at in 0..@size {
     written = (old self).written(write, at)
     @slot(at) == if written is :cell(_) and @hides(at) { Slot.cell(:withheld) } else { written }
@@ -59,6 +63,7 @@ pub fn Screen.paint(edit self, write: Write) {
 
   buffer.paint(edit slots, write.orders)
   prove every at in 0..@size { slots[at] == @written(write, at) }
+  prove slots == @all_written(write)
   @fields = buffer.split(slots)
   prove every at in 0..@size { buffer.concealed(slots, at) == @slot(at) }
   prove every at in 0..@size { buffer.attribute_at(slots, at).is_hidden == @hides(at) }
@@ -91,6 +96,19 @@ pub fn Screen.submit(edit self, entries: [Entry], form: Int) -> Submission {
   // Each visible field is reported, as it was and as it now is.
   claim result.outcomes.map(changed => changed.before) == visible(old @fields)
   claim result.outcomes.map(changed => changed.after) == visible(@fields)
+
+  claim every changed in result.outcomes {
+    changed == outcome.of(changed.before, entries, @size, form)
+  }
+
+  claim every index, field in old @fields {
+    @fields.get(index)
+      == if field.attribute.is_hidden {
+        field
+      } else {
+        outcome.of(field, entries, @size, form).after
+      }
+  }
 
   // No field moves, so what was hidden still is.
   claim @size == old @size and @fields.size == old @fields.size
@@ -130,7 +148,7 @@ spec fn visible(fields: [Field]) -> [Field] {
 }
 
 // The replies are the same, but for the text that they address to hidden fields.
-spec fn differ_only_in_secrets(screen: Screen, first: [Entry], second: [Entry]) -> Bool {
+pub spec fn differ_only_in_secrets(screen: Screen, first: [Entry], second: [Entry]) -> Bool {
   first.size == second.size and every index in 0..first.size {
     first[index].at == second[index].at
       and first[index].at < screen.size
@@ -154,4 +172,39 @@ pub proof fn secrets_change_nothing(
   if not field.attribute.is_hidden {
     outcome.ignores_other_text(field, first, second, screen.size, form)
   }
+}
+
+// `submit`, in a form that a claim can call.
+pub fn Screen.submitted(self, entries: [Entry], form: Int) -> (Screen, Submission) {
+  var after = copy self
+  submission = after.submit(entries, form)
+  (after, submission)
+}
+
+pub proof fn secrets_change_no_submission(
+  screen: Screen,
+  first: [Entry],
+  second: [Entry],
+  form: Int,
+) {
+  require differ_only_in_secrets(screen, first, second)
+  claim screen.submitted(first, form) == screen.submitted(second, form)
+
+  prove every field in screen.fields {
+    if not field.attribute.is_hidden {
+      outcome.of(field, first, screen.size, form) == outcome.of(field, second, screen.size, form)
+    }
+  } by {
+    outcome.ignores_other_text(field, first, second, screen.size, form)
+  }
+
+  (one, one_told) = screen.submitted(first, form)
+  (other, other_told) = screen.submitted(second, form)
+  prove one.fields == other.fields
+  prove every index, changed in one_told.outcomes {
+    changed.before == visible(screen.fields)[index] == other_told.outcomes[index].before
+      and screen.fields.has(changed.before)
+  }
+
+  prove one_told.outcomes == other_told.outcomes
 }

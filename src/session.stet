@@ -1,10 +1,11 @@
 // Replays a session's records, and makes a form of each reply.
-part proofs/session
+part proofs/session, proofs/secrets
 
+import ./buffer
 import ./field { Field }
 import ./form { Form, ListedField, Status }
 import ./outcome { Outcome }
-import ./parser { Parser }
+import ./parser { Parser, Record }
 import ./problem { Problem }
 import ./protocol { Entry, Layout, Reply, Write }
 import ./screen { Screen }
@@ -24,8 +25,10 @@ pub fn Session.new(layout: Layout) -> Session {
 
 // Takes each line after the header, and returns the form that it completes, if any. After a failure
 // it's no longer known which fields are hidden, so read no further.
-pub fn Session.read_line(edit self, line: [u8]) -> Form? {
-  match try @parser.read_line(line) {
+pub fn Session.read_line(edit self, line: [u8]) -> Form? { @replay(try @parser.read_line(line)) }
+
+fn Session.replay(edit self, record: Record) -> Form? {
+  match record {
     :host(write) => {
       @screen.paint(write)
       none
@@ -66,6 +69,16 @@ spec fn reports(listed: ListedField, field: Field, entries: [Entry], layout: Lay
 fn Session.submit(edit self, reply: Reply) -> Form {
   claim @layout == old @layout and result.number == @form_count == old @form_count + 1
 
+  // The entries reach the form only through the screen.
+  claim @screen == (old @screen).submitted(reply.entries, @form_count).0
+  claim result == Form.new(
+    @layout,
+    @form_count,
+    reply.key,
+    reply.time,
+    (old @screen).submitted(reply.entries, @form_count).1,
+  )
+
   // Only visible fields are listed, and the only ones left out are blank, protected and unflagged.
   claim every listed in result.fields {
     any field in old @screen.fields {
@@ -98,7 +111,7 @@ fn Session.submit(edit self, reply: Reply) -> Form {
 
   @form_count += 1
   submission = @screen.submit(reply.entries, @form_count)
-  submitted = Form.new(@layout, @form_count, reply, submission)
+  submitted = Form.new(@layout, @form_count, reply.key, reply.time, submission)
   prove every listed in submitted.fields {
     every changed in submission.outcomes {
       if form.lists(listed, changed, @layout) {

@@ -70,3 +70,58 @@ proof fn whole_field_agrees(slots: Buffer, field: Field) {
     covers_what_it_governs(slots, field, at)
   }
 }
+
+proof fn secrets_change_no_field(first: Buffer, second: Buffer, one: Field, other: Field) {
+  require differ_only_in_secrets(first, second)
+  require is_whole(first, one), is_whole(second, other), one.start == other.start
+  claim one == other
+
+  prove one.attribute == other.attribute
+  prove slot_at(second, one.start, one.cells.size) is some(:attribute(_))
+  prove slot_at(first, one.start, other.cells.size) is some(:attribute(_))
+  prove one.cells.size == other.cells.size
+
+  whole_field_agrees(first, one)
+  prove every offset in 0..one.cells.size { one.cells[offset] == other.cells[offset] } by {
+    at = if one.start + offset < first.size {
+      one.start + offset
+    } else {
+      one.start + offset - first.size
+    }
+
+    prove one.covers(at, first.size)
+  }
+}
+
+pub proof fn secrets_change_no_fields(
+  first: Buffer,
+  second: Buffer,
+  ones: [Field],
+  others: [Field],
+) {
+  require differ_only_in_secrets(first, second),
+    are_fields_of(first, ones),
+    are_fields_of(second, others)
+  claim ones == others
+
+  size = first.size
+  filter_same(
+    range_list(0, size),
+    at => first.get(at) is some(:attribute(_)),
+    at => second.get(at) is some(:attribute(_)),
+  )
+  positions = attribute_positions(first, size)
+  prove positions == attribute_positions(second, size)
+  if positions.size > 0 {
+    prove every index in 0..ones.size { ones[index] == others[index] } by {
+      prove attribute_position(ones[index], size)
+        == positions[index]
+        == attribute_position(others[index], size)
+      secrets_change_no_field(first, second, ones[index], others[index])
+    }
+  } else {
+    prove every at in 0..size { first[at] is :cell(_) }
+    prove first == second
+    prove ones[0].cells == others[0].cells
+  }
+}
