@@ -42,6 +42,14 @@ fn write_forms(
   format: Format,
   add: fn([u8]) fails io.Error,
 ) -> Ending {
+  // After damage it's unknown which fields are hidden, so no more is read.
+  claim before Session.read_line(_, _) { not Session.read_line failed Problem }
+
+  // A session is called complete only if every line was sound and its end was found.
+  claim if succeeds and result.damage is none {
+    Session.finish returned _ and not Session.read_line failed Problem
+  }
+
   var replay = Session.new(header.layout), damage: Damage? = none
   add(format.opening(header))
   {

@@ -201,3 +201,24 @@ test "sessions that differ only in hidden text give the same output, messages an
     }
   })
 }
+
+test "damage at any line gives the earlier forms, and outranks a flag" (format: Format)
+    with scenarios {
+  lines = transfer.lines().map(line => "{line}\n")
+  with_tool(
+    () => for count in 2..=lines.size {
+      earlier = lines[..count].join("")
+      input = earlier + "\"tulip\n" + lines[count..].join("")
+      result = run_command("- -f {format.name}", input: input)
+      damage = "line {count + 1}: a quotation mark isn't closed"
+      expect result.exit_code == 3 and result.stderr == "recover-forms: -: {damage}\n"
+      escaped = damage.replace("'", if format is :html { "&#39;" } else { "'" })
+      expect result.stdout.lines().last()?.contains(escaped) == true
+      expect not result.stdout.contains("tulip")
+
+      replies = earlier.split_text("\nreply ").list()[1..].count(rest => rest.contains("\nend\n"))
+      expect result.stdout.count(if format is :json { `"type":"form"` } else { "sent with" })
+        == replies
+    }
+  )
+}
