@@ -94,7 +94,6 @@ pub fn paint(edit slots: Buffer, orders: [Order]) {
       :repeat(character, stop) => {
         cell: Cell = if character is some(shown) { :character(shown, :host) } else { :empty }
         count = (stop - at - 1).floor_mod(slots.size) + 1
-        prove count == if from < stop { stop - from } else { stop + size - from }
         for filled in 0..count {
           invariant slots.size == size
             and at == if from + filled < size { from + filled } else { from + filled - size }
@@ -110,10 +109,6 @@ pub fn paint(edit slots: Buffer, orders: [Order]) {
           put(edit slots, edit at, :cell(cell))
         }
       }
-    }
-
-    prove every other in 0..size {
-      slots[other] == (painted_by(order, from, other, size) else before[other])
     }
   }
 }
@@ -319,18 +314,13 @@ pub fn join(fields: [Field], size: ScreenSize) -> Buffer {
   claim every field in fields { is_laid_out(result, field, size) }
 
   var slots: Buffer = blank(size)
-  for done, field in fields {
-    invariant slots.size == size
-    invariant every index in 0..done { is_laid_out(slots, fields[index], size) }
-
+  for field in fields {
     spec before = slots
 
     // The one field of a screen with no attributes overwrites this with its last cell.
     var at: Position = (field.start - 1).floor_mod(size)
-    prove fits(field, size) and at == attribute_position(field, size)
     put(edit slots, edit at, :attribute(field.attribute))
     for count, cell in field.cells {
-      invariant slots.size == size and at < size
       invariant at == field.start + count or at == field.start + count - size
       invariant every other in 0..size {
         slots[other]
@@ -345,12 +335,6 @@ pub fn join(fields: [Field], size: ScreenSize) -> Buffer {
 
       put(edit slots, edit at, :cell(cell))
     }
-
-    prove every other in 0..size {
-      if not field.covers(other, size) { slots[other] == before[other] }
-    }
-
-    prove is_laid_out(slots, field, size)
   }
 
   slots

@@ -191,7 +191,6 @@ pub fn Form.new(
     list_field(layout, outcomes[index], previous.before)
   })
 
-  prove every index in 0..outcomes.size { lists(fields[index], outcomes[index], layout) }
   prove every index in 0..outcomes.size {
     fields[index].is_filler() != must_be_listed(outcomes[index])
   }
@@ -324,13 +323,11 @@ fn draw(layout: Layout, outcomes: [Outcome], number: Int) -> List<List<Glyph>> {
   size = layout.size()
   var glyphs = List.filled(size, Glyph {})
   for done, changed in outcomes {
-    invariant glyphs.size == size
     invariant every at in 0..size { is_drawn(glyphs[at], at, outcomes[..done], size, number) }
 
     field = changed.after
     spec before = glyphs
     for offset, cell in field.cells {
-      invariant glyphs.size == size
       invariant every at in 0..size {
         if field.offset_of(at, size) < offset {
           depicts(glyphs[at], buffer.slot_of(field, at, size), number)

@@ -196,17 +196,11 @@ pub proof fn ignores_other_text(
     is_last_for(field, first, index) == is_last_for(field, second, index)
   }
 
-  prove every index in 0..first.size {
-    is_irregular(field, first, size, index) == is_irregular(field, second, size, index)
-  }
-
   filter_same(
     range_list(0, first.size),
     index => is_irregular(field, first, size, index),
     index => is_irregular(field, second, size, index),
   )
-  prove irregular_indexes(field, first, size, first.size)
-    == irregular_indexes(field, second, size, first.size)
   prove of(field, first, size, form).flags == of(field, second, size, form).flags
 
   if first.find_last_where(entry => entry.at == field.start) is some(index) {

@@ -62,11 +62,8 @@ pub fn Screen.paint(edit self, write: Write) {
   }
 
   buffer.paint(edit slots, write.orders)
-  prove every at in 0..@size { slots[at] == @written(write, at) }
-  prove slots == @all_written(write)
   @fields = buffer.split(slots)
   prove every at in 0..@size { buffer.concealed(slots, at) == @slot(at) }
-  prove every at in 0..@size { buffer.attribute_at(slots, at).is_hidden == @hides(at) }
 }
 
 // All that the outputs are told about a reply. `wrote_unlisted_field` flags a write into a field
@@ -129,7 +126,6 @@ pub fn Screen.submit(edit self, entries: [Entry], form: Int) -> Submission {
   var fields = List<Field>(), outcomes = List<Outcome>()
   for done, field in @fields {
     invariant fields.size == done
-    invariant every index in 0..done { outcome.has_same_shape(fields[index], @fields[index]) }
 
     if @outcome_for(field, entries, form) is some(changed) {
       fields.push(changed.after)
@@ -200,7 +196,6 @@ pub proof fn secrets_change_no_submission(
 
   (one, one_told) = screen.submitted(first, form)
   (other, other_told) = screen.submitted(second, form)
-  prove one.fields == other.fields
   prove every index, changed in one_told.outcomes {
     changed.before == visible(screen.fields)[index] == other_told.outcomes[index].before
       and screen.fields.has(changed.before)

@@ -76,21 +76,9 @@ proof fn secrets_change_no_field(first: Buffer, second: Buffer, one: Field, othe
   require is_whole(first, one), is_whole(second, other), one.start == other.start
   claim one == other
 
-  prove one.attribute == other.attribute
   prove slot_at(second, one.start, one.cells.size) is some(:attribute(_))
-  prove slot_at(first, one.start, other.cells.size) is some(:attribute(_))
-  prove one.cells.size == other.cells.size
 
   whole_field_agrees(first, one)
-  prove every offset in 0..one.cells.size { one.cells[offset] == other.cells[offset] } by {
-    at = if one.start + offset < first.size {
-      one.start + offset
-    } else {
-      one.start + offset - first.size
-    }
-
-    prove one.covers(at, first.size)
-  }
 }
 
 pub proof fn secrets_change_no_fields(
@@ -114,14 +102,9 @@ pub proof fn secrets_change_no_fields(
   prove positions == attribute_positions(second, size)
   if positions.size > 0 {
     prove every index in 0..ones.size { ones[index] == others[index] } by {
-      prove attribute_position(ones[index], size)
-        == positions[index]
-        == attribute_position(others[index], size)
       secrets_change_no_field(first, second, ones[index], others[index])
     }
   } else {
     prove every at in 0..size { first[at] is :cell(_) }
-    prove first == second
-    prove ones[0].cells == others[0].cells
   }
 }
