@@ -94,6 +94,7 @@ pub fn Screen.submit(edit self, entries: [Entry], form: Int) -> Submission {
   claim result.outcomes.map(changed => changed.before) == visible(old @fields)
   claim result.outcomes.map(changed => changed.after) == visible(@fields)
 
+  // The entries' text reaches a field only through `outcome.of`, and never reaches a hidden one.
   claim every changed in result.outcomes {
     changed == outcome.of(changed.before, entries, @size, form)
   }
@@ -139,7 +140,7 @@ pub fn Screen.submit(edit self, entries: [Entry], form: Int) -> Submission {
   Submission { outcomes, wrote_unlisted_field }
 }
 
-spec fn visible(fields: [Field]) -> [Field] {
+pub spec fn visible(fields: [Field]) -> [Field] {
   fields.filter(field => not field.attribute.is_hidden)
 }
 

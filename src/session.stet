@@ -112,6 +112,12 @@ fn Session.submit(edit self, reply: Reply) -> Form {
   @form_count += 1
   submission = @screen.submit(reply.entries, @form_count)
   submitted = Form.new(@layout, @form_count, reply.key, reply.time, submission)
+
+  // This step keeps the proof quick.
+  prove every field in old @screen.fields {
+    field.attribute.is_hidden or any changed in submission.outcomes { changed.before == field }
+  }
+
   prove every listed in submitted.fields {
     every changed in submission.outcomes {
       if form.lists(listed, changed, @layout) {
@@ -120,6 +126,16 @@ fn Session.submit(edit self, reply: Reply) -> Form {
     }
   } by {
     listing_follows_reply(listed, changed, reply.entries, @layout, @form_count)
+  }
+
+  prove every at in 0..@screen.size {
+    if form.glyph_at(submitted.rows, at, @layout) is some(glyph) {
+      form.depicts(glyph, @screen.slot(at), @form_count)
+    }
+  } by {
+    if form.glyph_at(submitted.rows, at, @layout) is some(drawn) {
+      picture_follows_screen(drawn, at, submission.outcomes, @screen, @form_count)
+    }
   }
 
   if submitted.is_flagged() { @flagged_count += 1 }

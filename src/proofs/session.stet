@@ -24,3 +24,24 @@ proof fn listing_follows_reply(
     }
   }
 }
+
+proof fn picture_follows_screen(
+  glyph: form.Glyph,
+  at: protocol.Position,
+  outcomes: [Outcome],
+  after: Screen,
+  number: Int,
+) {
+  require at < after.size, outcomes.map(changed => changed.after) == screen.visible(after.fields)
+  require form.is_drawn(glyph, at, outcomes, after.size, number)
+  claim form.depicts(glyph, after.slot(at), number)
+
+  prove every changed in outcomes { after.fields.has(changed.after) }
+  prove every field in after.fields {
+    field.attribute.is_hidden or any changed in outcomes { changed.after == field }
+  }
+
+  prove every field in after.fields {
+    if field.covers(at, after.size) { after.slot(at) == buffer.slot_of(field, at, after.size) }
+  }
+}
