@@ -87,3 +87,25 @@ test "a field of size 0 doesn't take an entry for the next field's attribute" {
   expect empty.size == 0 and empty.status is :kept and empty.entered is none and empty.flags == []
   expect page.is_flagged() == is_flagged
 }
+
+test "when the host merges fields, each earlier form is named once, in order" {
+  pages = forms("""
+    host erase
+      field input "ab" field input
+    end
+    reply ENTER
+      at 1 5 "cd"
+    end
+    reply ENTER
+      at 1 2 "ef"
+    end
+    host write
+      at 1 4 "-"
+    end
+    reply ENTER
+    end
+    """)
+  expect pages[2].fields.map(field => (field.status, field.displayed, field.carried_from))
+    == [(:kept, "ef-cd", [1, 2])]
+  expect pages[2].rows[0][2..5].map(glyph => glyph.ink) == [:carried, :input, :carried]
+}
