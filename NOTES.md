@@ -8,6 +8,9 @@
 - **What if the host later uncovers a hidden field without repainting it?** A real terminal would
   then show the old contents. They stay out of the record, and the field says that some of it is
   withheld. This also loses a harmless label that was painted hidden and switched on later.
+- **Is a hidden field's size a secret?** It's taken not to be. The field leaves a blank gap, as it did
+  on the terminal. So if the host starts the next field right after its hidden text, and not at a fixed
+  position, the gap shows how long that text was. The length of the clerk's text never shows.
 
 ## Rules that must always hold
 1. Nothing that was painted or typed in a hidden field appears in any output, or in any message.

@@ -65,22 +65,48 @@ A reply's key is ENTER or PF1 to PF24, or else PA1 to PA3 or CLEAR, which return
 
 ## What's proved, and what's tested
 
-Proved, for every screen and reply:
-- When a painted screen is split into fields, each has everything from its start to the next field,
-  even past the screen's end.
-- A reply leaves a visible field as it was if it doesn't return it. A visible input field that it
-  does return holds only the last text returned for it, as far as that fits, and so is cleared if
-  that text is empty.
-- A reply never changes a visible protected field, and it's flagged as a protected write exactly when
-  it addresses a protected field.
-- A hidden field stores no characters, and isn't among the fields that a reply's form is built from.
-  What a reply puts in a hidden field makes no difference to any other field or its flags.
+The proofs start from the writes and replies that have been read from a session file, and end at the
+forms that the three formats are made from. They hold for every screen, write and reply.
+
+The screen:
+- Each position belongs to exactly one field. A field has everything from its start to the next
+  field, even past the screen's end.
+- After `host write`, a position has the last thing that was painted there, as the host's. One that
+  wasn't painted keeps its character and its author, or stays withheld. The one exception is that all
+  the contents of a hidden field are withheld.
+
+A form:
+- Only visible fields are listed. All of them are, but for blank protected ones with nothing to report.
+- An input field that wasn't returned is `kept`, and its submitted text is what it displayed. One that
+  was returned has just the last text returned for it, as far as that fits. It's `cleared` if that
+  text is empty, and otherwise `entered`.
+- A protected field is `displayed`, and a reply never changes it. It has a protected-write flag exactly
+  when the reply addresses it.
+- A form is flagged exactly when its reply addresses a protected field, or has a misplaced, repeated or
+  overlong entry in a visible input field. Each flag in a field has its entry's kind, position and text.
+- Each listed field has the right position, size and displayed text, and says whether it wraps, whether
+  some of it is withheld, and on which earlier forms the clerk typed in it.
+- The picture has the screen's characters as the reply left them, each marked as the host's, as
+  entered on this form or as entered on another. Hidden and withheld positions are blank.
+
+A whole session:
+- Two sessions that differ only in what the host or the clerk puts in hidden fields, of any length,
+  give the same forms and the same count of flagged ones. The fields and the visible text have to be in
+  the same places in both (see the open questions in [NOTES.md](NOTES.md)).
+- No line is replayed after one is found to be damaged. A session counts as complete only if none was,
+  and the check for its last line passed.
 
 Only tested:
-- Reading session files, carrying out the host's orders, keeping fields across the host's writes, and
-  turning fields into pages and lists. Generated sessions are compared with a plain model of a
-  terminal, and each format is searched for their hidden text.
-- Which field an address falls in, which the proofs about replies rely on.
-- The other flags, the labels, the handling of damage, and that `--out` is replaced whole or not at all.
+- Reading session files, which includes noticing damage or a missing last line, and that messages never
+  quote a line.
+- That each write and reply is passed on to the screen, and that CLEAR blanks it.
+- Labels, a form's key and time, the order of its lists, and the shading of input fields.
+- Turning forms into text, HTML and JSON, choosing the exit code, and that `--out` is replaced whole or
+  not at all.
 
-Positions and arithmetic that aren't proved to be in range are checked at run time.
+Generated sessions are replayed from their text, and each whole form is compared with that of a plain
+model of a terminal. Others are run through the command with different hidden text, and have to give
+the same output, messages and exit code in each format.
+
+Positions and arithmetic that aren't proved to be in range are checked at run time. The proofs are
+about calls that return, so they don't rule out that such a check stops the program.
