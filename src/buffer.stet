@@ -73,6 +73,8 @@ pub fn paint(edit slots: Buffer, orders: [Order]) {
   var at: Position = 0
   for done, order in orders {
     invariant slots.size == size and at < size and at == cursor(orders[..done], size)
+
+    // Each position has what the orders so far have painted there, or else what it began with.
     invariant every other in 0..size {
       slots[other] == (painted(orders[..done], other, size) else (old slots)[other])
     }

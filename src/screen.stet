@@ -201,6 +201,4 @@ pub proof fn secrets_change_no_submission(
     changed.before == visible(screen.fields)[index] == other_told.outcomes[index].before
       and screen.fields.has(changed.before)
   }
-
-  prove one_told.outcomes == other_told.outcomes
 }

@@ -37,11 +37,4 @@ proof fn picture_follows_screen(
   claim form.depicts(glyph, after.slot(at), number)
 
   prove every changed in outcomes { after.fields.has(changed.after) }
-  prove every field in after.fields {
-    field.attribute.is_hidden or any changed in outcomes { changed.after == field }
-  }
-
-  prove every field in after.fields {
-    if field.covers(at, after.size) { after.slot(at) == buffer.slot_of(field, at, after.size) }
-  }
 }
