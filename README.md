@@ -95,6 +95,7 @@ A whole session:
   the same places in both (see the open questions in [NOTES.md](NOTES.md)).
 - No line is replayed after one is found to be damaged. A session counts as complete only if none was,
   and the check for its last line passed.
+- Splitting a line into words and quoted text always ends, whatever bytes it has.
 
 Only tested:
 - Reading session files, which includes noticing damage or a missing last line, and that messages never

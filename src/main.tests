@@ -222,3 +222,11 @@ test "damage at any line gives the earlier forms, and outranks a flag" (format: 
     }
   )
 }
+
+test "a character outside ASCII that isn't quoted is damage like any other" with scenarios {
+  with_tool(() => {
+    result = run_command("-", input: sign_on + "reply ENTER\nat 1 6 Zoë\nend\nend session\n")
+    expect result.exit_code == 3 and result.stdout.contains("Recovered before that: 1 form")
+    expect result.stderr == "recover-forms: -: line 9: {Problem.bad_entry.message}\n"
+  })
+}

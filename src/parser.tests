@@ -16,7 +16,8 @@ test "the header gives the screen's size, and perhaps a title" {
 }
 
 test "a bad header is refused" {
-  line = each("host erase", "session 24", "session 0 80", "session 128 129", "session -1 -1")
+  line =
+    each("host erase", "session 24", "session 0 80", "session 128 129", "session -1 -1", "€", "😀")
   expect read_header(line) fails Problem.bad_header
 }
 
@@ -75,6 +76,10 @@ test "each kind of damage is named" {
     ("host write\nat 1 99999999999999999999", :bad_position),
     ("host write\nrepeat \"ab\" until 1 1", :bad_repeat),
     ("host write\nrepeat \"a\" 1 1", :bad_repeat),
+    ("é", :bad_record),
+    ("host write\n“curly”", :bad_order),
+    ("host write\nfield input hiddené", :bad_order),
+    ("host write\nfield input\u{a0}hidden", :bad_attribute),
     ("reply PF25", :bad_key),
     ("reply PA0", :bad_key),
     ("reply ENTER yesterday", :bad_time),

@@ -6,16 +6,20 @@ type Token = word(Text) | quoted(Text)
 pub type Tokens { rest: Deque<Token> }
 
 const blanks = ascii_set(" \t")
-const word_characters = ascii_set_where(c => c is not ' ' | '\t' | '"' | '#')
+const word_endings = ascii_set(" \t\"#")
 
 pub fn Tokens.new(bytes: [u8]) -> Tokens {
+  claim terminates
+
   line = bytes.utf8() else fail Problem.not_utf8
   var rest = Deque<Token>(), at = line.skip(0, blanks)
   while at < line.size and line[at] != '#' {
+    decreases line.size - at
+
     if line[at] == '"' {
       rest.push_back(:quoted(read_quoted(line, edit at)))
     } else {
-      end = line.skip(at, word_characters)
+      end = if line[at..].find_in(word_endings) is some(length) { at + length } else { line.size }
       rest.push_back(:word(line[at..end]))
       at = end
     }
@@ -31,6 +35,8 @@ pub fn Tokens.new(bytes: [u8]) -> Tokens {
 fn read_quoted(line: Str, edit at: Int) -> Text {
   var text = ""
   loop {
+    decreases line.size - at
+
     (piece, some(_)) = line[at + 1..].cut('"') else fail Problem.unclosed_quote
     if piece.chars.any(c => c.is_unsafe_to_print()) { fail Problem.control_character }
     text.add(piece)
