@@ -62,6 +62,14 @@ test "a wrong command line overwrites nothing" with scenarios {
   })
 }
 
+test "a session that's piped in isn't replaced by its own pages" with scenarios {
+  with_tool(() => {
+    result = run_command("- --out transfer", input: transfer)
+    expect read_file("transfer") == transfer
+    expect result.exit_code == 2
+  })
+}
+
 test "damage keeps the earlier forms, and is located without being quoted" with scenarios {
   with_tool(() => {
     result = run_command("-", input: sign_on + "reply ENTER\nat 1 6 \"4921\nend\nreply PF1\nend\n")
