@@ -1,5 +1,5 @@
 // These tests run the real main on a simulated machine.
-import server/scenarios { CommandResult, check_all_or_nothing, read_file, run_command }
+import server/scenarios { CommandResult, check_all_or_nothing, read_file, run_command, write_file }
 import ./terminal_model { ClerkEntry, HostOrder, Model, Place, Shape, Step }
 
 const transfer: Str = embed "../examples/transfer.session"
@@ -207,6 +207,26 @@ test "sessions that differ only in hidden text give the same output, messages an
     for secret in ["", " ", `"é" # end <b>`, "x".repeat(300)] {
       expect run_command("- -f {format.name}", input: generated.text(secret)) == original
     }
+  })
+}
+
+test "however a session arrives, --out replaces its earlier pages and never the session" (
+  generated: SecretSession,
+  format: Format,
+) with scenarios {
+  source = each("original", "-")
+  preamble = each("", "\u{feff}# A comment\r\n\r\n")
+  text = preamble + generated.text(none)
+  command = "{source} -f {format.name}"
+  with_tool(() => {
+    write_file("original", text)
+    refused = run_command("{command} --out ./original", input: text)
+    expect read_file("original") == text and refused.exit_code == 2
+
+    printed = run_command(command, input: text)
+    write_file("pages", printed.stdout + "stale")
+    saved = run_command("{command} --out pages", input: text)
+    expect read_file("pages") == printed.stdout and saved.exit_code == printed.exit_code
   })
 }
 

@@ -38,12 +38,29 @@ expect_exit 3 "$PROGRAM" cut --out saved
 grep -q 'Zoë' saved
 grep -q INCOMPLETE saved
 
-# The session is never overwritten, even through a link.
+# However it arrives, and by whatever name, the session is never overwritten. Other outputs are.
 cp good original
 ln -s good link
-expect_exit 2 "$PROGRAM" good --out link
-expect_exit 2 "$PROGRAM" - --out good < good
-diff original good
+ln good hard_link
+"$PROGRAM" good > pages
+for command in \
+  '"$PROGRAM" good --out "$0"' \
+  '"$PROGRAM" - --out "$0" < good' \
+  '"$PROGRAM" - --out "$0" <> good' \
+  'cat good | "$PROGRAM" - --out "$0"' \
+  'cat good | "$PROGRAM" /dev/stdin --out "$0"'
+do
+  for name in good link hard_link; do
+    expect_exit 2 sh -c "$command" $name
+    diff original $name
+  done
+
+  echo stale > saved
+  expect_exit 0 sh -c "$command" saved
+  diff pages saved
+  expect_exit 0 sh -c "$command" /dev/stdout
+  diff pages out
+done
 
 expect_exit 2 "$PROGRAM" absent
 expect_exit 2 "$PROGRAM" - < /dev/null
