@@ -45,4 +45,6 @@
 - Times are shown in UTC.
 - Reading stops at the first damaged line, since it's then unknown which fields are hidden. The
   record that has that line is dropped. A message gives the line's number, and never its text.
-- `--out` replaces an existing file, but never the session that's being read.
+- `--out` replaces an existing file, but never the session that's being read. A pipe doesn't say which
+  file feeds it, so piped input never replaces a session with the same screen size and title, or a
+  file that can't be read. The shell's own `>` and `>>` aren't checked.

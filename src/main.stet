@@ -18,7 +18,7 @@ Options is cli.Cli {
   session as "SESSION", format as "-f --format", out as "-o --out FILE"
 }
 
-type Refusal = not_a_session(Damage) | would_overwrite_session
+type Refusal = not_a_session(Damage) | would_overwrite_session | might_overwrite_session
 
 // Counts lines, so that damage can be located without quoting it.
 type Lines { reader: io.Reader, number: Int = 0 }
@@ -80,6 +80,14 @@ fn open_session(source: Path?, target: Path?) -> io.Reader {
   (take file).into_reader()
 }
 
+// Whether there's a session with this header at `path`. The command's own output is never one.
+fn has_session(path: Path, header: Header) -> Bool {
+  if io.stat(path)?.kind != :file { return false }
+  var lines = Lines { reader: io.reader(path) }
+  found = read_header(edit lines) catch Problem(_) { return false }
+  found == header
+}
+
 fn run(options: Options) -> Ending {
   target = options.out?.path()
 
@@ -87,6 +95,12 @@ fn run(options: Options) -> Ending {
   var lines = Lines { reader: open_session(options.session.path(), target) }
   header = read_header(edit lines) catch Problem(problem) {
     fail Refusal.not_a_session(Damage { line: lines.number, problem })
+  }
+
+  // A stream doesn't say which file feeds it, so that file can only be told by what it holds.
+  is_stream = lines.reader.size() is none
+  if is_stream and target is some(path) and has_session(path, header) {
+    fail Refusal.might_overwrite_session
   }
 
   var ending: Ending? = none
@@ -100,6 +114,8 @@ fn main() -> u8 {
     return io.report(2, match e {
       Refusal(:not_a_session(damage)) => "recover-forms: {options.session}: not a session: {damage}"
       Refusal(:would_overwrite_session) => "recover-forms: --out names the session itself"
+      Refusal(:might_overwrite_session) =>
+        "recover-forms: --out names a session with the same header, which may be this one"
       io.Error(cause) => "recover-forms: {cause}"
     })
   }
