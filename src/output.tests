@@ -59,3 +59,27 @@ test "every form matches the model's, and no format shows a secret" (
     }
   }
 }
+
+fn only_form(layout: Layout, records: Str) -> Form {
+  var replay = Session.new(layout)
+  [only] = records.lines().filter_map(line => replay.read_line(line)) else panic("one form")
+  only
+}
+
+fn listed_line(page: Str, field: ListedField) -> Text {
+  place = "  {field.row},{field.column} "
+  page.lines().first_where(line => line.starts_with(place)) else panic("unlisted")
+}
+
+test "a label's quotation marks don't pass the host's text off as the clerk's" {
+  submitted = only_form(Layout { rows: 1, columns: 20 }, """
+    host erase
+      field protected "Type ""YES"" or not" field input
+    end
+    reply ENTER
+      at 1 20 ""
+    end
+    """)
+  expect listed_line(Format.text.form(submitted), submitted.fields[1])
+    == `  1,20   cleared   Type 'YES' or not ""`
+}
