@@ -3,7 +3,7 @@ import json
 import ./form { ListedField }
 import ./protocol { Layout }
 import ./session { Session }
-import ./terminal_model { Model, Shape, Step }
+import ./terminal_model { Model, Shape, Step, quoted }
 
 data JsonForm { is_flagged: Bool, fields: List<ListedField> }
 JsonForm is json.Json
@@ -82,4 +82,65 @@ test "a label's quotation marks don't pass the host's text off as the clerk's" {
     """)
   expect listed_line(Format.text.form(submitted), submitted.fields[1])
     == `  1,20   cleared   Type 'YES' or not ""`
+}
+
+// Text that some format has to escape, or that could be mistaken for part of a listing.
+table Piece | text: Str | html: Str {
+  letter    | "é"       | "é"
+  space     | " "       | " "
+  quote     | `"`       | "&quot;"
+  comment   | "#"       | "#"
+  remark    | "(was "   | "(was "
+  markup    | "<b>&"    | "&lt;b&gt;&amp;"
+}
+
+type Pieces = List<Piece> where it.size <= 6
+
+fn spelled(pieces: Pieces) -> Text { pieces.map(piece => piece.text).join("") }
+fn as_html(pieces: Pieces) -> Text { pieces.map(piece => piece.html).join("") }
+
+// What a reader finds between quotation marks, taking two in a row as one.
+fn quoted_parts(line: Str) -> List<Text> {
+  var found = List<Text>()
+  parts = line.split('"').list()
+  for index in 1..parts.size by 2 {
+    if index > 1 and parts[index - 1] == "" {
+      found[found.size - 1].add(`"` + parts[index])
+    } else {
+      found.push(parts[index])
+    }
+  }
+
+  found
+}
+
+test "whatever is on the screen, each format's list gives back a field's exact values" (
+  label: Pieces,
+  displayed: Pieces,
+  entered: Pieces?,
+) {
+  entry = if entered is some(typed) { "at 1 41 {quoted(spelled(typed))}" } else { "" }
+  submitted = only_form(Layout { rows: 1, columns: 80 }, """
+    host erase
+      field protected {quoted(spelled(label))} at 1 40 field input {quoted(spelled(displayed))}
+    end
+    reply ENTER
+      {entry}
+    end
+    """)
+  field = submitted.fields.last() else panic("an input field is always listed")
+  value = spelled(entered else displayed)
+
+  var values: List<Text> = [value]
+  if entered is not none and not displayed.is_empty() { values.push(spelled(displayed)) }
+  expect quoted_parts(listed_line(Format.text.form(submitted), field)) == values
+
+  cell = if entered is some(typed) { "<code class='entered'>{as_html(typed)}</code>" } else { "" }
+  expect Format.html.form(submitted)
+    .contains("<td><code>{as_html(displayed)}</code></td><td>{cell}</td>")
+
+  decoded = json.decode<JsonForm>(Format.json.form(submitted)).fields.last() else panic("unlisted")
+  expect (decoded.displayed, decoded.entered, decoded.submitted)
+    == (spelled(displayed), entered.map(spelled), value)
+  expect (decoded.label else "") == spelled(label).trim()
 }

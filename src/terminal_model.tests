@@ -139,7 +139,7 @@ fn Model.write(edit self, orders: [HostOrder]) {
   @lines.push("end")
 }
 
-fn quoted(text: Str) -> Text { `"` + text.replace(`"`, `""`) + `"` }
+pub fn quoted(text: Str) -> Text { `"` + text.replace(`"`, `""`) + `"` }
 
 // Changes each character that this write left hidden, and then paints as much of `secret` as fits
 // in each hidden field.
