@@ -41,6 +41,7 @@
   or partly withheld.
 - A listed value keeps its spaces. Empty positions are dropped at its ends, and are spaces inside it.
 - An input field's label is a guess: the text of the protected field just before it on the same row.
+  In the text pages' lists, a label's `"` is written as `'`, so that it can't pass for a value.
 - Each Unicode code point takes one position, and quoted text can't have control characters.
 - Times are shown in UTC.
 - Reading stops at the first damaged line, since it's then unknown which fields are hidden. The

@@ -29,7 +29,9 @@ fn picture(submitted: Form) -> Text {
 // A value is always on one line, so that a search finds it even where the screen splits it.
 fn listing(field: ListedField) -> Text {
   place = "{field.row},{field.column}".pad_end(6)
-  label = if field.label is some(name) { "{name} " } else { "" }
+
+  // Only values go between quotation marks, so a label can't pass for one.
+  label = if field.label is some(name) { name.replace("\"", "'") + " " } else { "" }
   var remarks = field.remarks()
   if field.entered is not none and not field.displayed.is_empty() {
     remarks.insert(0, "was {quote(field.displayed)}")
