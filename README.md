@@ -90,6 +90,8 @@ A form:
   entered on this form or as entered on another. Hidden and withheld positions are blank.
 
 A whole session:
+- Each write is painted on the screen. Each reply makes one form from that screen, with the next number
+  and the reply's key and time. CLEAR then blanks the screen, and no other key does.
 - Two sessions that differ only in what the host or the clerk puts in hidden fields, of any length,
   give the same forms and the same count of flagged ones. The fields and the visible text have to be in
   the same places in both (see the open questions in [NOTES.md](NOTES.md)).
@@ -100,8 +102,8 @@ A whole session:
 Only tested:
 - Reading session files, which includes noticing damage or a missing last line, and that messages never
   quote a line.
-- That each write and reply is passed on to the screen, and that CLEAR blanks it.
-- Labels, a form's key and time, the order of its lists, and the shading of input fields.
+- That each write and reply that's read is replayed, and that each form is written out.
+- Labels, how keys and times are spelled, the order of a form's lists, and the shading of input fields.
 - Turning forms into text, HTML and JSON, choosing the exit code, and that `--out` is replaced whole or
   not at all.
 

@@ -163,7 +163,7 @@ pub fn Form.new(
   submission: Submission,
 ) -> Form {
   proved require every changed in submission.outcomes { buffer.fits(changed.after, layout.size()) }
-  claim result.number == number
+  claim result.number == number and result.key == protocol.key_name(key) and result.time == sent
   claim every at in 0..layout.size() {
     glyph_at(result.rows, at, layout) is some(glyph)
       and is_drawn(glyph, at, submission.outcomes, layout.size(), number)

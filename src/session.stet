@@ -28,6 +28,34 @@ pub fn Session.new(layout: Layout) -> Session {
 pub fn Session.read_line(edit self, line: [u8]) -> Form? { @replay(try @parser.read_line(line)) }
 
 fn Session.replay(edit self, record: Record) -> Form? {
+  // Every reply makes the next form, and nothing else makes one.
+  claim if record is :terminal(reply) {
+    result is some(made)
+      and made.number == @form_count == old @form_count + 1
+      and made.key == protocol.key_name(reply.key)
+      and made.time == reply.time
+      and made == Form.new(
+        @layout,
+        @form_count,
+        reply.key,
+        reply.time,
+        (old @screen).submitted(reply.entries, @form_count).1,
+      )
+      and @flagged_count == old @flagged_count + if made.is_flagged() { 1 } else { 0 }
+  } else {
+    result is none and @form_count == old @form_count and @flagged_count == old @flagged_count
+  }
+
+  // Each record reaches the screen, and no key but CLEAR wipes it.
+  claim match record {
+    :host(write) => buffer.are_fields_of((old @screen).all_written(write), @screen.fields)
+    :terminal(reply) => if reply.key is :clear {
+      every at in 0..@screen.size { @screen.slot(at) is :cell(:empty) }
+    } else {
+      @screen == (old @screen).submitted(reply.entries, @form_count).0
+    }
+  }
+
   match record {
     :host(write) => {
       @screen.paint(write)

@@ -25,7 +25,7 @@ pub type HostOrder =
 
 // An aimed entry goes to the start of the field that its place is in, as a real one would.
 pub data ClerkEntry { place: Place, is_aimed: Bool, length: Length }
-pub type Step = erase | write(List<HostOrder>) | enter(List<ClerkEntry>) | clear
+pub type Step = erase | write(List<HostOrder>) | enter(List<ClerkEntry>) | attention | clear
 
 pub data Spot {
   is_attribute: Bool = false,
@@ -282,6 +282,7 @@ pub fn Model.take_step(edit self, step: Step) {
     :erase => @lines.extend(["host erase", "end"])
     :write(orders) => @write(orders)
     :enter(entries) => @reply("ENTER", entries)
+    :attention => @reply("PA1", [])
     :clear => @reply("CLEAR", [])
   }
 
