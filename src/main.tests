@@ -168,6 +168,20 @@ test "the JSON tells an unreturned field from a cleared one, and says if it's in
   })
 }
 
+test "the JSON of a whole session has its title and times, and says that it's complete"
+    with scenarios {
+  with_tool(() => {
+    lines = run_command("transfer -f json").stdout.lines().map(line => "{line}")
+    expect lines.size == 5
+    expect lines[0]
+      == `{"type":"session","title":"Harbour Savings, branch 114, terminal 7","rows":10,"columns":52}`
+    expect lines[3].starts_with(
+      `{"type":"form","number":3,"key":"PF5","time":"1998-03-02T09:16:22Z",`
+    )
+    expect lines[4] == `{"type":"end","forms":3,"flagged":1,"is_complete":true,"damage":null}`
+  })
+}
+
 test "no format shows a hidden field" (format: Format) with scenarios {
   with_tool(() => {
     tampered = transfer.replace(`at 6 15 ""`, `at 6 15 "" at 7 31 "RISK GRADE A"`)

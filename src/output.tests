@@ -1,23 +1,38 @@
 // Replays generated sessions, from their text, beside a plain model of a terminal.
 import json
-import ./form { ListedField }
+import ./form { Glyph, Ink, ListedField }
 import ./protocol { Layout }
 import ./session { Session }
 import ./terminal_model { Model, Shape, Step, quoted }
 
-data JsonForm { is_flagged: Bool, fields: List<ListedField> }
+data JsonForm {
+  number: Int,
+  key: Text,
+  is_flagged: Bool,
+  wrote_unlisted_field: Bool,
+  screen: List<Text>,
+  fields: List<ListedField>,
+}
+
 JsonForm is json.Json
 
 // Each format has to put the form's values and flags where a reader will look for them.
 fn expect_listed(submitted: Form) {
   flag_count = submitted.fields.sum(field => field.flags.size)
     + if submitted.wrote_unlisted_field { 1 } else { 0 }
-  expect json.decode<JsonForm>(Format.json.form(submitted))
-    == JsonForm { is_flagged: flag_count > 0, fields: submitted.fields }
+  expect json.decode<JsonForm>(Format.json.form(submitted)) == JsonForm {
+    number: submitted.number,
+    key: submitted.key,
+    is_flagged: flag_count > 0,
+    wrote_unlisted_field: submitted.wrote_unlisted_field,
+    screen: submitted.rows.map(row => Text.from_chars(row.map(glyph => glyph.character))),
+    fields: submitted.fields,
+  }
 
   text = Format.text.form(submitted)
   html = Format.html.form(submitted)
   for page in [text, html] {
+    expect page.contains("Form {submitted.number}, sent with {submitted.key}")
     expect page.count("FLAG:") == flag_count and page.contains("FLAGGED") == (flag_count > 0)
     expect page.count("wraps past") == submitted.fields.count(field => field.wraps)
     expect page.count("is withheld") == submitted.fields.count(field => field.is_partly_withheld)
@@ -39,6 +54,32 @@ fn expect_listed(submitted: Form) {
   }
 }
 
+// Reads the characters, and the ink of each, back from a row of an HTML screen.
+fn html_glyphs(row: Str) -> List<Glyph> {
+  row.split('<').list().flat_map(piece => {
+    (tag, after) = piece.cut('>')
+    ink = Ink.all.first_where(one => tag == "span class='{one.name}'") else Ink.fixed
+    (after else tag).chars.map(character => Glyph { character, ink })
+  })
+}
+
+// Each page has to show the whole screen, and mark what the clerk entered on it.
+fn expect_pictured(submitted: Form) {
+  document = Format.html.form(submitted)
+  [_, html, _] = document.split_text("pre>").list() else panic("one screen")
+  expect html.trim_prefix("\n").trim_suffix("</").lines().map(row => html_glyphs(row))
+    == submitted.rows
+
+  page = Format.text.form(submitted)
+  text = page.lines().filter(line => line.ends_with("|"))
+  expect text.size == submitted.rows.size
+  for index, row in submitted.rows {
+    mark = if row.any(glyph => glyph.ink is :entered) { "*" } else { " " }
+    characters = Text.from_chars(row.map(glyph => glyph.character))
+    expect text[index] == "  {index + 1}{mark}|{characters}|"
+  }
+}
+
 test "every form matches the model's, and no format shows a secret" (
   shape: Shape,
   steps: List<Step>,
@@ -53,6 +94,7 @@ test "every form matches the model's, and no format shows a secret" (
 
     for submitted in made {
       expect_listed(submitted)
+      expect_pictured(submitted)
       for format in Format.all {
         expect not format.form(submitted).chars.any(character => model.secrets.has(character))
       }
