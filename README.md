@@ -36,6 +36,10 @@ screen splits it.
 | 1 | Every form was recovered, and some are flagged, as one in the example is |
 | 2 | The command line is wrong, the file isn't a session, or a read or a write failed |
 | 3 | The session is damaged. The output has the forms before the damage, and says that it's incomplete |
+| 141 | The output is a pipe that was closed early, as by `head` |
+
+An output's last line counts its forms, and says whether the session was complete. If that line is
+missing, the run was cut short, as by a failed read.
 
 ## Session files
 

@@ -31,6 +31,15 @@ done
 
 [ "$(grep -o '"status":"entered"' out | wc -l)" -eq 8192 ]
 
+# A run that's cut short doesn't end with a summary, or exit as if every form was recovered.
+{ "$PROGRAM" long || echo $? > code; } | head -n 1 > /dev/null
+[ "$(cat code)" -eq 141 ]
+
+{ "$PROGRAM" long 2> err || echo $? > code; } | { head -n 1; : > long; cat; } > out
+[ "$(cat code)" -eq 2 ]
+grep -q 'sent with' out
+if grep 'End of session' out; then exit 1; fi
+
 # Hidden text changes nothing, even if the host's fills the largest screen and the clerk's is far longer.
 with_secrets() {
   printf 'session 128 128\nhost erase\nfield protected "PIN" field input hidden "'
