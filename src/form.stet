@@ -290,7 +290,7 @@ fn contents(cells: [Cell]) -> Text {
   }
 
   first = cells.find_where(cell => cell is :character(_, _)) else return ""
-  last = cells.find_last_where(cell => cell is :character(_, _)) else return ""
+  last = cells.find_last_where(cell => cell is :character(_, _)) else panic("one was just found")
   text_of(cells[first..last + 1].map(character_of))
 }
 
