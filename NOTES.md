@@ -1,19 +1,34 @@
 # Notes
 
 ## Open questions
+- **Does text that overruns a hidden input field write into the protected field after it?** It's taken
+  not to. The excess is dropped, the protected field is unchanged, and the form isn't flagged. The same
+  overrun of a visible field is flagged. A flag with no position or text would catch it, but would tell
+  that the hidden text was longer than its field. A misplaced or repeated entry in a hidden input field
+  isn't flagged either, though a flag for those would tell nothing of the text.
 - **What did the real captures look like?** SPEC.md asks for a simplified protocol and gives none,
-  so the session format is this project's own. It follows the 3270's orders, written as text.
+  so the session format is this project's own. It follows the 3270's orders, written as text. It has
+  no checksum, so damage that leaves a valid session isn't noticed. If the line that hides a field is
+  lost, that field's text is shown.
 - **What if a reply writes into a field that's both protected and hidden?** It has to be flagged,
   and the field must never appear. The form gets a flag that gives no position and no text.
 - **What if the host later uncovers a hidden field without repainting it?** A real terminal would
   then show the old contents. They stay out of the record, and the field says that some of it is
-  withheld. This also loses a harmless label that was painted hidden and switched on later.
+  withheld. This also loses a harmless label that was painted hidden and switched on later. But if
+  the terminal then returns the field, all that it returns is shown, even if the old secret is part of
+  it. Withholding that too would lose real entries in a field that the host has reused.
+- **Is text hidden if one write both hides and uncovers it?** It's taken not to be, since the terminal
+  showed it. So if the host's hidden text is long enough to go round the screen and over its own
+  attribute, it's shown. Withholding it would also lose text that's painted before its visible attribute.
+- **Should a flag quote a misaddressed entry?** It does, as far as the entry lies in a visible field.
+  So a PIN that's addressed to the label before its hidden field shows there, whole or in part.
 - **Is a hidden field's size a secret?** It's taken not to be. The field leaves a blank gap, as it did
   on the terminal. So if the host starts the next field right after its hidden text, and not at a fixed
   position, the gap shows how long that text was. The length of the clerk's text never shows.
 
 ## Rules that must always hold
-1. Nothing that was painted or typed in a hidden field appears in any output, or in any message.
+1. Nothing that a write leaves in a hidden field, or that a reply addresses to one, appears in any
+   output, or in any message.
 2. A field that the terminal didn't return keeps what it held.
 3. A returned field holds just what was returned, so one that's returned empty is cleared.
 4. A reply that writes into a protected field is flagged, and doesn't change that field.
@@ -34,7 +49,7 @@
 - Three other things are flagged in a visible input field. Text that isn't addressed to the field's
   start isn't applied. Text that's too long is cut, and the excess isn't shown, since it might belong
   to a hidden field. If a field is returned twice, the last value stands and the flag gives the other.
-- Those three aren't flagged in a hidden input field, since a flag could tell a secret's length.
+- Those three aren't flagged in a hidden input field (see the first open question).
 - All of a returned value counts as the clerk's, even a part that the host had filled in. On later
   forms it's still the clerk's, until the host paints over it.
 - Fields are listed by where they start. A blank protected field isn't listed, unless it's flagged

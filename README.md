@@ -22,7 +22,7 @@ The first prints [examples/transfer.txt](examples/transfer.txt), whose field lis
 
 A protected field is `displayed`. An input field is `entered`, `cleared` if it was returned empty, or
 `kept` if it wasn't returned. Each value is listed in one piece, so a search finds it even where the
-screen splits it.
+screen splits it. The text pages double a quotation mark inside a value, so search for `""` there.
 
 | `--format` | Output |
 |-|-|
@@ -96,9 +96,10 @@ A form:
 A whole session:
 - Each write is painted on the screen. Each reply makes one form from that screen, with the next number
   and the reply's key and time. CLEAR then blanks the screen, and no other key does.
-- Two sessions that differ only in what the host or the clerk puts in hidden fields, of any length,
-  give the same forms and the same count of flagged ones. The fields and the visible text have to be in
-  the same places in both (see the open questions in [NOTES.md](NOTES.md)).
+- Two sessions that differ only in what the host's writes leave in hidden fields, or in the text of any
+  length that replies address to them, give the same forms and the same count of flagged ones. The fields
+  and the visible text have to be in the same places in both (see the open questions in
+  [NOTES.md](NOTES.md)).
 - No line is replayed after one is found to be damaged. A session counts as complete only if none was,
   and the check for its last line passed.
 - Splitting a line into words and quoted text always ends, whatever bytes it has.
@@ -109,7 +110,7 @@ Only tested:
 - That each write and reply that's read is replayed, and that each form is written out.
 - Labels, how keys and times are spelled, the order of a form's lists, and the shading of input fields.
 - Turning forms into text, HTML and JSON, choosing the exit code, and that `--out` is replaced whole or
-  not at all.
+  not at all, and never when it's the session.
 
 Generated sessions are replayed from their text, and each whole form is compared with that of a plain
 model of a terminal. Others are run through the command with different hidden text, and have to give
