@@ -284,3 +284,38 @@ test "a character outside ASCII that isn't quoted is damage like any other" with
     expect result.stderr == "recover-forms: -: line 9: {Problem.bad_entry.message}\n"
   })
 }
+
+// The PIN field has four positions, from column 6.
+const pin_screen = """
+  session 1 24 "Sign on"
+  host erase
+    field protected "PIN" field input hidden at 1 10 field protected "Limit 5000"
+  end
+  """
+
+fn with_replies(painting: Str, replies: [Str]) -> Text {
+  records = replies.map(entries => "reply ENTER\n{entries}\nend\n")
+  "{painting}\n{records.join("")}end session\n"
+}
+
+test "an entry that overruns a hidden field is flagged" with scenarios {
+  with_tool(() => {
+    result = run_command("-", input: with_replies(pin_screen, [`at 1 6 "4921 Limit 9000"`]))
+    expect result.exit_code == 1 and result.stderr == "recover-forms: -: flagged forms: 1\n"
+    expect result.stdout == """
+      Sign on
+      A * marks each row in which the clerk entered text on that form.
+
+      Form 1, sent with ENTER - FLAGGED
+          +------------------------+
+        1 | PIN      Limit 5000    |
+          +------------------------+
+        1,2    displayed "PIN"
+        1,11   displayed "Limit 5000"
+        FLAG: the reply had an irregular entry in a field that can't be shown
+
+      End of session: 1 form, 1 flagged.
+
+      """
+  })
+}
