@@ -236,6 +236,19 @@ test "sessions that differ only in hidden text give the same output, messages an
   })
 }
 
+test "the same forms are flagged whether or not their fields are hidden" (generated: SecretSession)
+    with scenarios {
+  text = generated.text(none)
+  with_tool(() => {
+    hidden = run_command("-", input: text)
+    visible = run_command("-", input: text.replace(" hidden", ""))
+    expect hidden.stdout.lines().filter(line => line.ends_with("FLAGGED"))
+      == visible.stdout.lines().filter(line => line.ends_with("FLAGGED"))
+    expect hidden.stdout.lines().last() == visible.stdout.lines().last()
+    expect hidden.exit_code == visible.exit_code and hidden.stderr == visible.stderr
+  })
+}
+
 test "however a session arrives, --out replaces its earlier pages and never the session" (
   generated: SecretSession,
   format: Format,

@@ -123,10 +123,22 @@ fn Session.submit(edit self, reply: Reply) -> Form {
     }
   }
 
-  // Any irregular entry flags the form, except in a hidden input field, and nothing else does.
+  // Any irregular entry flags the form, whether or not its field is hidden, and nothing else does.
   claim result.is_flagged() == any field in old @screen.fields {
-    (field.attribute.is_protected or not field.attribute.is_hidden)
-      and outcome.has_irregular_entry(field, reply.entries, @screen.size)
+    outcome.has_irregular_entry(field, reply.entries, @screen.size)
+  }
+
+  // No reply is filed as clean if it reached outside the input fields, or wrote to a place twice.
+  claim if not result.is_flagged() {
+    every field in old @screen.fields {
+      every index, entry in reply.entries {
+        if field.covers(entry.at, @screen.size) {
+          not field.attribute.is_protected
+            and field.offset_of(entry.at, @screen.size) + entry.text.size <= field.cells.size
+            and every later in index + 1..reply.entries.size { reply.entries[later].at != entry.at }
+        }
+      }
+    }
   }
 
   claim @flagged_count == old @flagged_count + if result.is_flagged() { 1 } else { 0 }
