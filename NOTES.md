@@ -1,11 +1,6 @@
 # Notes
 
 ## Open questions
-- **Does text that overruns a hidden input field write into the protected field after it?** It's taken
-  not to. The excess is dropped, the protected field is unchanged, and the form isn't flagged. The same
-  overrun of a visible field is flagged. A flag with no position or text would catch it, but would tell
-  that the hidden text was longer than its field. A misplaced or repeated entry in a hidden input field
-  isn't flagged either, though a flag for those would tell nothing of the text.
 - **What did the real captures look like?** SPEC.md asks for a simplified protocol and gives none,
   so the session format is this project's own. It follows the 3270's orders, written as text. It has
   no checksum, so damage that leaves a valid session isn't noticed. If the line that hides a field is
@@ -28,13 +23,15 @@
 
 ## Rules that must always hold
 1. Nothing that a write leaves in a hidden field, or that a reply addresses to one, appears in any
-   output, or in any message.
+   output, or in any message. No output, message or exit code tells anything of a reply's entries in
+   hidden input fields, except whether at least one was irregular.
 2. A field that the terminal didn't return keeps what it held.
 3. A returned field holds just what was returned, so one that's returned empty is cleared.
 4. A reply that writes into a protected field is flagged, and doesn't change that field.
 5. A field that runs past the end of the screen is one whole field.
 6. What the host displayed is never passed off as the clerk's entry, nor the other way round.
 7. A damaged session never passes for a complete one.
+8. A reply that would be flagged in a visible field is flagged in a hidden one too.
 
 ## Other rules
 - Every reply makes a form. A screen that was painted but never answered makes none.
@@ -49,7 +46,9 @@
 - Three other things are flagged in a visible input field. Text that isn't addressed to the field's
   start isn't applied. Text that's too long is cut, and the excess isn't shown, since it might belong
   to a hidden field. If a field is returned twice, the last value stands and the flag gives the other.
-- Those three aren't flagged in a hidden input field (see the first open question).
+- In hidden input fields, those three give their form one notice, however many there are. It has no
+  position, label, text, length or count, and doesn't say which happened. It follows the field list,
+  and any notice of a write into a protected hidden field.
 - All of a returned value counts as the clerk's, even a part that the host had filled in. On later
   forms it's still the clerk's, until the host paints over it.
 - Fields are listed by where they start. A blank protected field isn't listed, unless it's flagged

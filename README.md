@@ -24,6 +24,11 @@ A protected field is `displayed`. An input field is `entered`, `cleared` if it w
 `kept` if it wasn't returned. Each value is listed in one piece, so a search finds it even where the
 screen splits it. The text pages double a quotation mark inside a value, so search for `""` there.
 
+A form is flagged if its reply writes into a protected field, or has an *irregular* entry in an input
+field: one that's too long, isn't addressed to the field's start, or returns the field again. If the
+field is hidden, the flag is a line after the field list, with no position or text. In the JSON, those
+two are the form's `wrote_unlisted_field` and `has_unlisted_irregularity`.
+
 | `--format` | Output |
 |-|-|
 | `text` (default) | Pages for a terminal, a printer or grep |
@@ -86,8 +91,10 @@ A form:
   text is empty, and otherwise `entered`.
 - A protected field is `displayed`, and a reply never changes it. It has a protected-write flag exactly
   when the reply addresses it.
-- A form is flagged exactly when its reply addresses a protected field, or has a misplaced, repeated or
-  overlong entry in a visible input field. Each flag in a field has its entry's kind, position and text.
+- A form is flagged exactly when its reply addresses a protected field, or has an irregular entry in an
+  input field, hidden or not. Each flag in a visible field has its entry's kind, position and text.
+- If a form isn't flagged, each entry of its reply lies wholly inside an input field, and no two have
+  the same address.
 - Each listed field has the right position, size and displayed text, and says whether it wraps, whether
   some of it is withheld, and on which earlier forms the clerk typed in it.
 - The picture has the screen's characters as the reply left them, each marked as the host's, as
@@ -98,8 +105,8 @@ A whole session:
   and the reply's key and time. CLEAR then blanks the screen, and no other key does.
 - Two sessions that differ only in what the host's writes leave in hidden fields, or in the text of any
   length that replies address to them, give the same forms and the same count of flagged ones. The fields
-  and the visible text have to be in the same places in both (see the open questions in
-  [NOTES.md](NOTES.md)).
+  and the visible text have to be in the same places in both, and the same replies have to have an
+  irregular entry in a hidden input field.
 - No line is replayed after one is found to be damaged. A session counts as complete only if none was,
   and the check for its last line passed.
 - Splitting a line into words and quoted text always ends, whatever bytes it has.

@@ -1,5 +1,5 @@
 // A submitted form, as the outputs show it. It's built from a Submission alone, so it can know
-// nothing of hidden fields.
+// nothing of hidden fields but the two flags.
 import json { Json }
 import time
 import ./buffer
@@ -43,9 +43,8 @@ pub data Form {
   rows: List<List<Glyph>>,
   fields: List<ListedField>,
   wrote_unlisted_field: Bool,
+  has_unlisted_irregularity: Bool,
 }
-
-pub const unlisted_message = "the reply wrote into a protected field that can't be shown"
 
 pub spec fn spells(text: Str, characters: [Char]) -> Bool {
   utf8_chars(text) == characters.map(character => Int(character))
@@ -181,8 +180,10 @@ pub fn Form.new(
 
   claim result.fields.size == submission.outcomes.count(changed => must_be_listed(changed))
   claim result.wrote_unlisted_field == submission.wrote_unlisted_field
+  claim result.has_unlisted_irregularity == submission.has_unlisted_irregularity
   claim result.is_flagged()
     == (submission.wrote_unlisted_field
+      or submission.has_unlisted_irregularity
       or submission.outcomes.any(changed => changed.flags.size > 0))
 
   outcomes = submission.outcomes
@@ -204,11 +205,28 @@ pub fn Form.new(
       .filter(field => not field.is_filler())
       .sorted_by(field => (field.row, field.column)),
     wrote_unlisted_field: submission.wrote_unlisted_field,
+    has_unlisted_irregularity: submission.has_unlisted_irregularity,
   }
 }
 
 pub fn Form.is_flagged(self) -> Bool {
-  @wrote_unlisted_field or @fields.any(field => not field.flags.is_empty())
+  @wrote_unlisted_field
+    or @has_unlisted_irregularity
+    or @fields.any(field => not field.flags.is_empty())
+}
+
+// The messages for the flags on hidden fields, which follow the field list.
+pub fn Form.unlisted_flags(self) -> List<Text> {
+  var messages = List<Text>()
+  if @wrote_unlisted_field {
+    messages.push("the reply wrote into a protected field that can't be shown")
+  }
+
+  if @has_unlisted_irregularity {
+    messages.push("the reply had an irregular entry in a field that can't be shown")
+  }
+
+  messages
 }
 
 pub fn Form.heading(self) -> Text {

@@ -23,11 +23,8 @@ pub fn opening(header: Header) -> Html {
 
 pub fn page(submitted: Form) -> Html {
   flagged: Html = if submitted.is_flagged() { " <span class='flag'>FLAGGED</span>" } else { "" }
-  unlisted: Html = if submitted.wrote_unlisted_field {
-    "<p class='flag'>FLAG: {form.unlisted_message}</p>"
-  } else {
-    ""
-  }
+  var unlisted = List<Html>()
+  for message in submitted.unlisted_flags() { unlisted.push("<p class='flag'>FLAG: {message}</p>") }
 
   """
     <section id="form-{submitted.number}">

@@ -15,6 +15,7 @@ data FormLine {
   time: time.Timestamp?,
   is_flagged: Bool,
   wrote_unlisted_field: Bool,
+  has_unlisted_irregularity: Bool,
   screen: List<Text>,
   fields: List<ListedField>,
 }
@@ -40,6 +41,7 @@ pub fn listing(submitted: Form) -> Text {
     time: submitted.time,
     is_flagged: submitted.is_flagged(),
     wrote_unlisted_field: submitted.wrote_unlisted_field,
+    has_unlisted_irregularity: submitted.has_unlisted_irregularity,
     screen: submitted.rows.map(row => form.glyph_text(row)),
     fields: submitted.fields,
   }))

@@ -150,7 +150,8 @@ test "the JSON tells an unreturned field from a cleared one, and says if it's in
   expected: List<Text> = [
     `{"type":"session","title":null,"rows":1,"columns":6}`,
     `{"type":"form","number":1,"key":"PF2","time":null,"is_flagged":true,`
-      + `"wrote_unlisted_field":false,"screen":[" a   c"],"fields":[`
+      + `"wrote_unlisted_field":false,"has_unlisted_irregularity":false,`
+      + `"screen":[" a   c"],"fields":[`
       + `{"row":1,"column":2,"size":1,"wraps":false,"label":null,"status":"kept","displayed":"a",`
       + `"carried_from":[],"is_partly_withheld":false,"entered":null,"submitted":"a","flags":[]},`
       + `{"row":1,"column":4,"size":1,"wraps":false,"label":null,"status":"cleared","displayed":"b",`
@@ -330,5 +331,124 @@ test "an entry that overruns a hidden field is flagged" with scenarios {
       End of session: 1 form, 1 flagged.
 
       """
+  })
+}
+
+const irregular_notice = "FLAG: the reply had an irregular entry in a field that can't be shown"
+
+// The text pages of a sign-on session in which every form has this screen and field list.
+fn sign_on_pages(row: Str, listing: Str, flagged: [Bool], counts: Str) -> Text {
+  border = "    +------------------------+\n"
+  var text = "Sign on\nA * marks each row in which the clerk entered text on that form.\n"
+  for index, is_flagged in flagged {
+    text.add("\nForm {index + 1}, sent with ENTER{if is_flagged { " - FLAGGED" } else { "" }}\n")
+    text.add("{border}  1 |{row}|\n{border}{listing}")
+    if is_flagged { text.add("  {irregular_notice}\n") }
+  }
+
+  "{text}\nEnd of session: {counts}\n"
+}
+
+test "every kind of irregular hidden entry gets the same notice, on its own form alone"
+    with scenarios {
+  (replies, flagged, counts): (List<Str>, List<Bool>, Str) = each(
+    (
+      [`at 1 6 "49é1"`, `at 1 6 "49217"`, `at 1 6 ""`, ""],
+      [false, true, false, false],
+      "4 forms, 1 flagged.",
+    ),
+    (
+      [`at 1 7 "49"`, `at 1 5 ""`, `at 1 6 "4921" at 1 6 "4921"`],
+      [true, true, true],
+      "3 forms, 3 flagged.",
+    ),
+  )
+
+  listing = "  1,2    displayed \"PIN\"\n  1,11   displayed \"Limit 5000\"\n"
+  with_tool(() => {
+    result = run_command("-", input: with_replies(pin_screen, replies))
+    expect result.exit_code == 1
+    expect result.stdout == sign_on_pages(" PIN      Limit 5000    ", listing, flagged, counts)
+  })
+}
+
+test "a hidden field that wraps is overrun only past its own end" with scenarios {
+  painting = """
+    session 1 24 "Sign on"
+    host erase
+      at 1 3 field protected "Limit 5000" at 1 18 field protected "PIN" field input hidden
+    end
+    """
+  input = with_replies(painting, [`at 1 23 "4921"`, `at 1 23 "4921 Limit 9000"`])
+  listing = "  1,4    displayed \"Limit 5000\"\n  1,19   displayed \"PIN\"\n"
+  with_tool(() => {
+    result = run_command("-", input: input)
+    expect result.exit_code == 1
+    expect result.stdout
+      == sign_on_pages("   Limit 5000     PIN   ", listing, [false, true], "2 forms, 1 flagged.")
+  })
+}
+
+const three_secrets = """
+  session 2 24 "Sign on"
+  host erase
+    field protected "PIN" field input hidden at 1 10 field protected "Limit 5000"
+    at 2 1 field protected "Name" field input at 2 12 field protected hidden "RISK C"
+    at 2 19 field input hidden at 2 24 field protected
+  end
+  """
+
+test "several irregular hidden entries get one notice, which comes last" with scenarios {
+  entries = `at 1 6 "492177" at 2 21 "x" at 2 7 "Ann" at 2 13 "RISK A" at 1 6 "1"`
+  input = with_replies(three_secrets, [entries])
+  with_tool(() => {
+    result = run_command("-", input: input)
+    expect result.exit_code == 1
+    expect result.stdout == """
+      Sign on
+      A * marks each row in which the clerk entered text on that form.
+
+      Form 1, sent with ENTER - FLAGGED
+          +------------------------+
+        1 | PIN      Limit 5000    |
+        2*| Name Ann               |
+          +------------------------+
+        1,2    displayed "PIN"
+        1,11   displayed "Limit 5000"
+        2,2    displayed "Name"
+        2,7    entered   Name "Ann"
+        FLAG: the reply wrote into a protected field that can't be shown
+        FLAG: the reply had an irregular entry in a field that can't be shown
+
+      End of session: 1 form, 1 flagged.
+
+      """
+    expect run_command("- -f html", input: input).stdout.contains(
+      "</table><p class='flag'>FLAG: the reply wrote into a protected field that can&#39;t be shown</p>"
+        + "<p class='flag'>FLAG: the reply had an irregular entry in a field that can&#39;t be shown</p>\n"
+    )
+  })
+}
+
+test "the JSON keeps the two flags on hidden fields apart" with scenarios {
+  input = with_replies(three_secrets, [
+    `at 2 13 "RISK A"`,
+    `at 2 20 "12345" at 2 7 "Ann"`,
+    `at 1 6 "4921" at 2 20 "1234"`,
+  ])
+  expected = [(true, false, "   "), (false, true, "Ann"), (false, false, "Ann")]
+  with_tool(() => {
+    result = run_command("- -f json", input: input)
+    lines = result.stdout.lines()
+    expect result.exit_code == 1 and lines.size == 5
+    for index, (wrote, is_irregular, name) in expected {
+      expect lines[index + 1].contains(
+        "\"is_flagged\":{wrote or is_irregular},\"wrote_unlisted_field\":{wrote},"
+          + "\"has_unlisted_irregularity\":{is_irregular},"
+          + "\"screen\":[\" PIN      Limit 5000    \",\" Name {name}               \"],"
+      )
+    }
+
+    expect lines[4] == `{"type":"end","forms":3,"flagged":2,"is_complete":true,"damage":null}`
   })
 }

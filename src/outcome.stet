@@ -1,4 +1,4 @@
-// What a reply does to one visible field.
+// What a reply does to one visible field, and whether its entries are irregular in any field.
 import ./field { Cell, Field }
 import ./protocol { Entry, Position, ScreenSize }
 
@@ -19,6 +19,11 @@ pub data Outcome { before: Field, after: Field, entered: List<Char>?, flags: Lis
 
 fn text_inside(field: Field, entry: Entry, screen_size: ScreenSize) -> [Char] {
   entry.text.first_items(max(field.cells.size - field.offset_of(entry.at, screen_size), 0))
+}
+
+// Returns the index of the entry whose text the field takes.
+fn find_accepted(field: Field, entries: [Entry]) -> Int? {
+  entries.find_last_where(entry => not field.attribute.is_protected and field.starts_at(entry.at))
 }
 
 fn irregularity(field: Field, entry: Entry, is_accepted: Bool) -> Irregularity? {
@@ -146,10 +151,7 @@ pub fn of(field: Field, entries: [Entry], screen_size: ScreenSize, form: Int) ->
   claim result.before == field and follows_rules(result, entries, screen_size, form)
   claim are_flags_for(result.flags, field, entries, screen_size, entries.size)
 
-  accepted = entries.find_last_where(entry => {
-    not field.attribute.is_protected and field.starts_at(entry.at)
-  })
-
+  accepted = find_accepted(field, entries)
   prove every index, entry in entries {
     (irregularity(field, entry, accepted == index) is none) == is_regular(field, entries, index)
   }
@@ -174,6 +176,19 @@ pub fn of(field: Field, entries: [Entry], screen_size: ScreenSize, form: Int) ->
   index = accepted else return Outcome { before: field, after: field, entered: none, flags }
   entered = text_inside(field, entries[index], screen_size)
   Outcome { before: field, after: typed_over(field, entered, form), entered, flags }
+}
+
+// Whether the field would get a flag if it were visible.
+pub fn would_flag(field: Field, entries: [Entry], screen_size: ScreenSize) -> Bool {
+  claim result == has_irregular_entry(field, entries, screen_size)
+
+  accepted = find_accepted(field, entries)
+  for index, entry in entries {
+    if not field.covers(entry.at, screen_size) { continue }
+    if irregularity(field, entry, accepted == index) is not none { return true }
+  }
+
+  false
 }
 
 // A field's outcome doesn't depend on the text that's addressed to other fields.

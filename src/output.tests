@@ -10,6 +10,7 @@ data JsonForm {
   key: Text,
   is_flagged: Bool,
   wrote_unlisted_field: Bool,
+  has_unlisted_irregularity: Bool,
   screen: List<Text>,
   fields: List<ListedField>,
 }
@@ -19,12 +20,13 @@ JsonForm is json.Json
 // Each format has to put the form's values and flags where a reader will look for them.
 fn expect_listed(submitted: Form) {
   flag_count = submitted.fields.sum(field => field.flags.size)
-    + if submitted.wrote_unlisted_field { 1 } else { 0 }
+    + [submitted.wrote_unlisted_field, submitted.has_unlisted_irregularity].count(is_set => is_set)
   expect json.decode<JsonForm>(Format.json.form(submitted)) == JsonForm {
     number: submitted.number,
     key: submitted.key,
     is_flagged: flag_count > 0,
     wrote_unlisted_field: submitted.wrote_unlisted_field,
+    has_unlisted_irregularity: submitted.has_unlisted_irregularity,
     screen: submitted.rows.map(row => Text.from_chars(row.map(glyph => glyph.character))),
     fields: submitted.fields,
   }

@@ -67,10 +67,12 @@ pub fn Screen.paint(edit self, write: Write) {
 }
 
 // All that the outputs are told about a reply. `wrote_unlisted_field` flags a write into a field
-// that's both protected and hidden, without saying where or what.
+// that's both protected and hidden, without saying where or what. `has_unlisted_irregularity` does
+// the same for an irregular entry in a hidden input field.
 pub type Submission {
   pub readonly outcomes: List<Outcome>,
   pub readonly wrote_unlisted_field: Bool,
+  pub readonly has_unlisted_irregularity: Bool,
 }
   claim every changed in @outcomes {
     not changed.before.attribute.is_hidden and not changed.after.attribute.is_hidden
@@ -84,6 +86,14 @@ fn Screen.outcome_for(self, field: Field, entries: [Entry], form: Int) -> Outcom
 
   if field.attribute.is_hidden { return none }
   outcome.of(field, entries, @size, form)
+}
+
+pub spec fn Screen.hides_irregular_input(self, entries: [Entry]) -> Bool {
+  any field in @fields {
+    field.attribute.is_hidden
+      and not field.attribute.is_protected
+      and outcome.has_irregular_entry(field, entries, @size)
+  }
 }
 
 // Applies the entries of the reply that submitted form number `form`.
@@ -118,10 +128,18 @@ pub fn Screen.submit(edit self, entries: [Entry], form: Int) -> Submission {
       and any entry in entries { field.covers(entry.at, @size) }
   }
 
+  claim result.has_unlisted_irregularity == (old self).hides_irregular_input(entries)
+
   wrote_unlisted_field = @fields.any(field => {
     field.attribute.is_hidden
       and field.attribute.is_protected
       and entries.any(entry => field.covers(entry.at, @size))
+  })
+
+  has_unlisted_irregularity = @fields.any(field => {
+    field.attribute.is_hidden
+      and not field.attribute.is_protected
+      and outcome.would_flag(field, entries, @size)
   })
 
   var fields = List<Field>(), outcomes = List<Outcome>()
@@ -137,15 +155,17 @@ pub fn Screen.submit(edit self, entries: [Entry], form: Int) -> Submission {
   }
 
   @fields = fields
-  Submission { outcomes, wrote_unlisted_field }
+  Submission { outcomes, wrote_unlisted_field, has_unlisted_irregularity }
 }
 
 pub spec fn visible(fields: [Field]) -> [Field] {
   fields.filter(field => not field.attribute.is_hidden)
 }
 
-// The replies are the same, but for the text that they address to hidden fields.
+// The replies are the same, but for the text that they address to hidden fields. Both or neither
+// have an irregular entry in a hidden input field.
 pub spec fn differ_only_in_secrets(screen: Screen, first: [Entry], second: [Entry]) -> Bool {
+  if screen.hides_irregular_input(first) != screen.hides_irregular_input(second) { return false }
   first.size == second.size and every index in 0..first.size {
     first[index].at == second[index].at
       and first[index].at < screen.size

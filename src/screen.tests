@@ -137,8 +137,12 @@ test "a hidden field has no outcome, and a write into a protected one is still f
   is_protected = each(false, true)
   var screen = painted([:start_field(Attribute { is_protected, is_hidden: true })])
   expect not screen.submit([], 1).wrote_unlisted_field
-  expect screen.submit([entry(1, "pin")], 2)
-    == Submission { outcomes: [], wrote_unlisted_field: is_protected }
+  expect screen.submit([entry(1, "pin")], 2) == Submission {
+    outcomes: [],
+    wrote_unlisted_field: is_protected,
+    has_unlisted_irregularity: false,
+  }
+
   expect screen.sketch() == "1:?????????"
 }
 

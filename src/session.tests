@@ -81,11 +81,11 @@ test "CLEAR blanks the screen, which then takes input anywhere" {
 }
 
 test "a field of size 0 doesn't take an entry for the next field's attribute" {
-  (next, is_flagged) = each(("protected", true), ("input", true), ("input hidden", false))
+  next = each("protected", "input", "input hidden")
   page = forms("host erase\nfield input field {next}\nend\nreply ENTER\nat 1 2 \"xy\"\nend")[0]
   empty = page.fields[0]
   expect empty.size == 0 and empty.status is :kept and empty.entered is none and empty.flags == []
-  expect page.is_flagged() == is_flagged
+  expect page.is_flagged() and page.has_unlisted_irregularity == (next == "input hidden")
 }
 
 test "when the host merges fields, each earlier form is named once, in order" {

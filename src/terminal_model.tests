@@ -77,6 +77,10 @@ fn Model.attribute(self, at: Int) -> Spot {
   if @attribute_at(at) is some(found) { @spots[found] } else { Spot {} }
 }
 
+fn Model.is_hidden_input(self, at: Int) -> Bool {
+  @attribute(at).is_hidden and not @attribute(at).is_protected
+}
+
 fn Model.start(self, at: Int) -> Int {
   if @attribute_at(at) is some(found) { (found + 1) % @size } else { 0 }
 }
@@ -188,6 +192,17 @@ fn Model.type_in(edit self, at: Int, characters: [Char], edit turn: Turn) {
   }
 }
 
+// What the lines send to `at` in place of `text`. Another secret fits a hidden input field only if
+// `text` did.
+fn Model.sent_text(self, at: Int, text: Str) -> Text {
+  if not @attribute(at).is_hidden { return text }
+  secret = @other_secret else return text
+  cells = @cells(at)
+  if @attribute(at).is_protected or cells.first() != at { return secret }
+  if text.char_count() > cells.size { return secret + "!".repeat(cells.size + 1) }
+  Text.from_chars(secret.char_list().first_items(cells.size))
+}
+
 fn Model.reply(edit self, key: Str, entries: [ClerkEntry]) {
   before = copy self
   @lines.push("reply {key}")
@@ -195,14 +210,17 @@ fn Model.reply(edit self, key: Str, entries: [ClerkEntry]) {
   for entry in entries {
     at = if entry.is_aimed { @start(entry.place % @size) } else { entry.place % @size }
     text = @fresh_text(entry.length)
-    sent = if @attribute(at).is_hidden { @other_secret else text } else { text }
-    @lines.push("at {@address(at)} {quoted(sent)}")
+    @lines.push("at {@address(at)} {quoted(@sent_text(at, text))}")
     @type_in(at, text.char_list(), edit turns[@field_key(at)])
     if @attribute(at).is_hidden {
       @secrets.extend(text.char_list())
       if @attribute(at).is_protected { wrote_unlisted_field = true }
     }
   }
+
+  has_unlisted_irregularity = @places().any(at => {
+    @is_hidden_input(at) and turns[at].flags.any(flag => flag is not none)
+  })
 
   @lines.push("end")
   @mark_secrets()
@@ -223,6 +241,7 @@ fn Model.reply(edit self, key: Str, entries: [ClerkEntry]) {
     rows: @places().chunks(@shape.columns).map(row => row.map(at => @glyph(at))),
     fields: fields.sorted_by(field => field.row * @shape.columns + field.column),
     wrote_unlisted_field,
+    has_unlisted_irregularity,
   })
 }
 

@@ -10,7 +10,7 @@ pub fn page(submitted: Form) -> Text {
   var text = "\n{submitted.heading()}{if submitted.is_flagged() { " - FLAGGED" } else { "" }}\n"
   text.add(picture(submitted))
   for field in submitted.fields { text.add(listing(field)) }
-  if submitted.wrote_unlisted_field { text.add("  FLAG: {form.unlisted_message}\n") }
+  for message in submitted.unlisted_flags() { text.add("  FLAG: {message}\n") }
   text
 }
 

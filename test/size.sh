@@ -40,7 +40,8 @@ done
 grep -q 'sent with' out
 if grep 'End of session' out; then exit 1; fi
 
-# Hidden text changes nothing, even if the host's fills the largest screen and the clerk's is far longer.
+# Hidden text tells only whether the clerk's fits, even if the host's fills the largest screen and the
+# clerk's is far longer.
 with_secrets() {
   printf 'session 128 128\nhost erase\nfield protected "PIN" field input hidden "'
   head -c "$1" /dev/zero | tr '\0' h
@@ -50,9 +51,18 @@ with_secrets() {
 }
 
 with_secrets 0 0 > no_secrets
-with_secrets 16379 2000000 > long_secrets
+with_secrets 16379 16379 > full_secrets
+with_secrets 0 16380 > least_overrun
+with_secrets 16379 2000000 > long_overrun
 for format in text html json; do
   "$PROGRAM" no_secrets --format $format > expected 2>&1
-  "$PROGRAM" long_secrets --format $format > out 2>&1
+  "$PROGRAM" full_secrets --format $format > out 2>&1
   cmp expected out
+
+  for session in least_overrun long_overrun; do
+    code=0
+    "$PROGRAM" - --format $format < $session > $session.out 2>&1 || code=$?
+    [ $code -eq 1 ]
+  done
+  cmp least_overrun.out long_overrun.out
 done

@@ -1,8 +1,10 @@
-// Proves that hidden text makes no difference to a session's forms. Nothing here is ever run.
+// Proves that a session's forms tell nothing of hidden text, but whether a reply had an irregular
+// entry. Nothing here is ever run.
 part of session
 
 // On this screen, the records are the same but for what they put in hidden fields. The host may
-// paint those with any orders, and the clerk's text may be any length.
+// paint those with any orders, and the clerk's text may be any length, so long as both replies or
+// neither have an irregular entry in a hidden input field.
 spec fn differ_only_in_secrets(before: Screen, first: Record, second: Record) -> Bool {
   match (first, second) {
     (:host(one), :host(other)) =>
