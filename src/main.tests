@@ -1,6 +1,6 @@
 // These tests run the real main on a simulated machine.
 import server/scenarios { CommandResult, check_all_or_nothing, read_file, run_command, write_file }
-import ./terminal_model { ClerkEntry, HostOrder, Model, Place, Shape, Step }
+import ./terminal_model { ClerkEntry, HostOrder, Model, Place, Shape, Step, Tampering }
 
 const transfer: Str = embed "../examples/transfer.session"
 const transfer_text: Str = embed "../examples/transfer.txt"
@@ -198,8 +198,13 @@ test "no format shows a hidden field" (format: Format) with scenarios {
   })
 }
 
-fn session_text(shape: Shape, steps: [Step], other_secret: Text?) -> Text {
-  var model = Model { ..Model.new(shape), other_secret }
+fn session_text(
+  shape: Shape,
+  steps: [Step],
+  other_secret: Text?,
+  other_tampering: Tampering?,
+) -> Text {
+  var model = Model { ..Model.new(shape), other_secret, other_tampering }
   for step in steps { model.take_step(step) }
   "session {shape.rows} {shape.columns}\n{model.lines.join("\n")}\n"
 }
@@ -214,13 +219,18 @@ data SecretSession {
   is_cut: Bool,
 }
 
-fn SecretSession.text(self, other_secret: Text?) -> Text {
+fn SecretSession.text(self, other_secret: Text?, other_tampering: Tampering? = none) -> Text {
   orders: List<HostOrder> = [:at(@place), :field(@is_protected, true), :text(1)]
   hiding: List<Step> = [
     :write(orders),
     :enter([ClerkEntry { place: @place, is_aimed: true, length: 2 }]),
   ]
-  records = session_text(@shape, @earlier + hiding + @later + [Step.enter([])], other_secret)
+  records = session_text(
+    @shape,
+    @earlier + hiding + @later + [Step.enter([])],
+    other_secret,
+    other_tampering,
+  )
   if @is_cut { records } else { records + "end session\n" }
 }
 
@@ -233,6 +243,18 @@ test "sessions that differ only in hidden text give the same output, messages an
     expect (original.exit_code == 3) == generated.is_cut and original.exit_code != 2
     for secret in ["", " ", `"é" # end <b>`, "x".repeat(300)] {
       expect run_command("- -f {format.name}", input: generated.text(secret)) == original
+    }
+  })
+}
+
+test "no output tells which hidden input fields were returned, or how one was irregular" (
+  generated: SecretSession,
+  format: Format,
+) with scenarios {
+  with_tool(() => {
+    original = run_command("- -f {format.name}", input: generated.text(none))
+    for tampering in Tampering.all {
+      expect run_command("- -f {format.name}", input: generated.text(none, tampering)) == original
     }
   })
 }

@@ -1,4 +1,6 @@
 // What a reply does to one visible field, and whether its entries are irregular in any field.
+part proofs/outcome
+
 import ./field { Cell, Field }
 import ./protocol { Entry, Position, ScreenSize }
 
@@ -191,34 +193,35 @@ pub fn would_flag(field: Field, entries: [Entry], screen_size: ScreenSize) -> Bo
   false
 }
 
-// A field's outcome doesn't depend on the text that's addressed to other fields.
-pub proof fn ignores_other_text(
+pub spec fn addressed_to(field: Field, entries: [Entry], size: ScreenSize) -> [Entry] {
+  entries.filter(entry => field.covers(entry.at, size))
+}
+
+// A field's outcome doesn't depend on the entries that are addressed to other fields.
+pub proof fn ignores_other_entries(
   field: Field,
   first: [Entry],
   second: [Entry],
   size: ScreenSize,
   form: Int,
 ) {
-  require not field.attribute.is_hidden, first.size == second.size
-  require every index, entry in first {
-    entry.at == second[index].at
-      and if field.covers(entry.at, size) { entry.text == second[index].text }
-  }
-
+  require not field.attribute.is_hidden
+  require addressed_to(field, first, size) == addressed_to(field, second, size)
   claim of(field, first, size, form) == of(field, second, size, form)
 
-  prove every index in 0..first.size {
-    is_last_for(field, first, index) == is_last_for(field, second, index)
+  one = of(field, first, size, form)
+  other = of(field, second, size, form)
+  flags_ignore_other_entries(field, first, second, size, one.flags, other.flags)
+  if field.cells.size > 0 {
+    last_return_is_addressed(field, first, size)
+    last_return_is_addressed(field, second, size)
   }
-
-  filter_same(
-    range_list(0, first.size),
-    index => is_irregular(field, first, size, index),
-    index => is_irregular(field, second, size, index),
-  )
-  prove of(field, first, size, form).flags == of(field, second, size, form).flags
 
   if first.find_last_where(entry => entry.at == field.start) is some(index) {
     prove is_last_for(field, first, index)
+  }
+
+  if second.find_last_where(entry => entry.at == field.start) is some(index) {
+    prove is_last_for(field, second, index)
   }
 }

@@ -88,6 +88,14 @@ fn Screen.outcome_for(self, field: Field, entries: [Entry], form: Int) -> Outcom
   outcome.of(field, entries, @size, form)
 }
 
+pub spec fn Screen.hides_protected_write(self, entries: [Entry]) -> Bool {
+  any field in @fields {
+    field.attribute.is_hidden
+      and field.attribute.is_protected
+      and any entry in entries { field.covers(entry.at, @size) }
+  }
+}
+
 pub spec fn Screen.hides_irregular_input(self, entries: [Entry]) -> Bool {
   any field in @fields {
     field.attribute.is_hidden
@@ -122,12 +130,7 @@ pub fn Screen.submit(edit self, entries: [Entry], form: Int) -> Submission {
   claim @size == old @size and @fields.size == old @fields.size
   claim every index, field in @fields { outcome.has_same_shape(field, (old @fields)[index]) }
 
-  claim result.wrote_unlisted_field == any field in old @fields {
-    field.attribute.is_hidden
-      and field.attribute.is_protected
-      and any entry in entries { field.covers(entry.at, @size) }
-  }
-
+  claim result.wrote_unlisted_field == (old self).hides_protected_write(entries)
   claim result.has_unlisted_irregularity == (old self).hides_irregular_input(entries)
 
   wrote_unlisted_field = @fields.any(field => {
@@ -162,20 +165,32 @@ pub spec fn visible(fields: [Field]) -> [Field] {
   fields.filter(field => not field.attribute.is_hidden)
 }
 
-// The replies are the same, but for the text that they address to hidden fields. Both or neither
-// have an irregular entry in a hidden input field.
+// The replies have the same entries outside hidden fields. Inside them, they may have any number,
+// at any positions and with any text, so long as they raise the same flags.
 pub spec fn differ_only_in_secrets(screen: Screen, first: [Entry], second: [Entry]) -> Bool {
-  if screen.hides_irregular_input(first) != screen.hides_irregular_input(second) { return false }
-  first.size == second.size and every index in 0..first.size {
-    first[index].at == second[index].at
-      and first[index].at < screen.size
-      and (first[index].text == second[index].text or any field in screen.fields {
-        field.attribute.is_hidden and field.covers(first[index].at, screen.size)
-      })
+  (every entry in first + second { entry.at < screen.size })
+    and first.filter(entry => not screen.hides(entry.at))
+      == second.filter(entry => not screen.hides(entry.at))
+    and screen.hides_protected_write(first) == screen.hides_protected_write(second)
+    and screen.hides_irregular_input(first) == screen.hides_irregular_input(second)
+}
+
+proof fn visible_field_has_no_secrets(screen: Screen, field: Field, entries: [Entry]) {
+  require screen.fields.has(field), not field.attribute.is_hidden
+  require every entry in entries { entry.at < screen.size }
+  claim outcome.addressed_to(field, entries, screen.size)
+    == outcome.addressed_to(field, entries.filter(entry => not screen.hides(entry.at)), screen.size)
+
+  prove every entry in entries {
+    if field.covers(entry.at, screen.size) { not screen.hides(entry.at) }
+  }
+
+  if entries.size > 0 {
+    visible_field_has_no_secrets(screen, field, entries[..entries.size - 1])
   }
 }
 
-// Whatever is typed in a hidden field, and however long it is, every field's outcome is the same.
+// Whatever a reply addresses to hidden fields, every field's outcome is the same.
 pub proof fn secrets_change_nothing(
   screen: Screen,
   field: Field,
@@ -187,7 +202,9 @@ pub proof fn secrets_change_nothing(
   claim screen.outcome_for(field, first, form) == screen.outcome_for(field, second, form)
 
   if not field.attribute.is_hidden {
-    outcome.ignores_other_text(field, first, second, screen.size, form)
+    visible_field_has_no_secrets(screen, field, first)
+    visible_field_has_no_secrets(screen, field, second)
+    outcome.ignores_other_entries(field, first, second, screen.size, form)
   }
 }
 
@@ -212,7 +229,9 @@ pub proof fn secrets_change_no_submission(
       outcome.of(field, first, screen.size, form) == outcome.of(field, second, screen.size, form)
     }
   } by {
-    outcome.ignores_other_text(field, first, second, screen.size, form)
+    visible_field_has_no_secrets(screen, field, first)
+    visible_field_has_no_secrets(screen, field, second)
+    outcome.ignores_other_entries(field, first, second, screen.size, form)
   }
 
   (one, one_told) = screen.submitted(first, form)

@@ -27,6 +27,8 @@ pub type HostOrder =
 pub data ClerkEntry { place: Place, is_aimed: Bool, length: Length }
 pub type Step = erase | write(List<HostOrder>) | enter(List<ClerkEntry>) | attention | clear
 
+pub type Tampering = overrun | misplace | repeat
+
 pub data Spot {
   is_attribute: Bool = false,
   is_protected: Bool = false,
@@ -46,6 +48,9 @@ pub data Model {
   forms: List<Form> = [],
   // If this is set, the lines put it in hidden fields, in place of the text that was generated.
   other_secret: Text? = none,
+  // If this is set, the lines leave out the entries for hidden input fields. They return every such
+  // field instead, and do it in this wrong way if one that was left out was irregular.
+  other_tampering: Tampering? = none,
 }
 
 pub fn Model.new(shape: Shape) -> Model {
@@ -203,6 +208,24 @@ fn Model.sent_text(self, at: Int, text: Str) -> Text {
   Text.from_chars(secret.char_list().first_items(cells.size))
 }
 
+// A line that returns every hidden input field, properly if there's no tampering.
+fn Model.hidden_entries(self, tampering: Tampering?) -> Text {
+  var line = ""
+  for at in 0..@size {
+    if not @spots[at].is_attribute or not @is_hidden_input(at) { continue }
+    start = @address(@start(at))
+    filling = "?".repeat(@cells(at).size)
+    line.add(match tampering {
+      none => if filling == "" { "" } else { " at {start} {quoted(filling)}" }
+      some(:overrun) => " at {start} {quoted(filling + "?")}"
+      some(:misplace) => " at {@address(at)} {quoted("")}"
+      some(:repeat) => " at {start} {quoted(filling)}".repeat(2)
+    })
+  }
+
+  line
+}
+
 fn Model.reply(edit self, key: Str, entries: [ClerkEntry]) {
   before = copy self
   @lines.push("reply {key}")
@@ -210,7 +233,8 @@ fn Model.reply(edit self, key: Str, entries: [ClerkEntry]) {
   for entry in entries {
     at = if entry.is_aimed { @start(entry.place % @size) } else { entry.place % @size }
     text = @fresh_text(entry.length)
-    @lines.push("at {@address(at)} {quoted(@sent_text(at, text))}")
+    is_left_out = @other_tampering is not none and @is_hidden_input(at)
+    @lines.push(if is_left_out { "" } else { "at {@address(at)} {quoted(@sent_text(at, text))}" })
     @type_in(at, text.char_list(), edit turns[@field_key(at)])
     if @attribute(at).is_hidden {
       @secrets.extend(text.char_list())
@@ -221,6 +245,13 @@ fn Model.reply(edit self, key: Str, entries: [ClerkEntry]) {
   has_unlisted_irregularity = @places().any(at => {
     @is_hidden_input(at) and turns[at].flags.any(flag => flag is not none)
   })
+
+  // Like those left out, these take up a line either way, since damage is reported by line number.
+  if key == "ENTER" and @other_tampering is some(tampering) {
+    @lines.push(@hidden_entries(if has_unlisted_irregularity { tampering } else { none }))
+  } else {
+    @lines.push("")
+  }
 
   @lines.push("end")
   @mark_secrets()

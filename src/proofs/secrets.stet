@@ -3,8 +3,7 @@
 part of session
 
 // On this screen, the records are the same but for what they put in hidden fields. The host may
-// paint those with any orders, and the clerk's text may be any length, so long as both replies or
-// neither have an irregular entry in a hidden input field.
+// paint those with any orders, and the replies may send them any entries that raise the same flags.
 spec fn differ_only_in_secrets(before: Screen, first: Record, second: Record) -> Bool {
   match (first, second) {
     (:host(one), :host(other)) =>
