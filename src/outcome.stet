@@ -216,12 +216,4 @@ pub proof fn ignores_other_entries(
     last_return_is_addressed(field, first, size)
     last_return_is_addressed(field, second, size)
   }
-
-  if first.find_last_where(entry => entry.at == field.start) is some(index) {
-    prove is_last_for(field, first, index)
-  }
-
-  if second.find_last_where(entry => entry.at == field.start) is some(index) {
-    prove is_last_for(field, second, index)
-  }
 }

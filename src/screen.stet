@@ -181,10 +181,6 @@ proof fn visible_field_has_no_secrets(screen: Screen, field: Field, entries: [En
   claim outcome.addressed_to(field, entries, screen.size)
     == outcome.addressed_to(field, entries.filter(entry => not screen.hides(entry.at)), screen.size)
 
-  prove every entry in entries {
-    if field.covers(entry.at, screen.size) { not screen.hides(entry.at) }
-  }
-
   if entries.size > 0 {
     visible_field_has_no_secrets(screen, field, entries[..entries.size - 1])
   }
@@ -203,7 +199,7 @@ pub proof fn secrets_change_nothing(
 
   if not field.attribute.is_hidden {
     visible_field_has_no_secrets(screen, field, first)
-    visible_field_has_no_secrets(screen, field, second)
+    visible_field_has_no_secrets(screen, field, second)  // So the field gets the same entries.
     outcome.ignores_other_entries(field, first, second, screen.size, form)
   }
 }

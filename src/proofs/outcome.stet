@@ -34,9 +34,6 @@ proof fn flags_of_rest(flags: [Flag], field: Field, entries: [Entry], size: Scre
   )
 
   indexes_of_rest(field, entries, size, entries.size)
-  prove every index in 0..entries.size - 1 {
-    is_last_for(field, entries, index + 1) == is_last_for(field, entries[1..], index)
-  }
 }
 
 // A flag depends only on the entries after its own, so this takes entries off the front.
