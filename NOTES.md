@@ -1,30 +1,15 @@
 # Notes
 
 ## Open questions
-- **What did the real captures look like?** SPEC.md asks for a simplified protocol and gives none,
-  so the session format is this project's own. It follows the 3270's orders, written as text. It has
-  no checksum, so damage that leaves a valid session isn't noticed. If the line that hides a field is
-  lost, that field's text is shown.
-- **What if a reply writes into a field that's both protected and hidden?** It has to be flagged,
-  and the field must never appear. The form gets a flag that gives no position and no text.
-- **What if the host later uncovers a hidden field without repainting it?** A real terminal would
-  then show the old contents. They stay out of the record, and the field says that some of it is
-  withheld. This also loses a harmless label that was painted hidden and switched on later. But if
-  the terminal then returns the field, all that it returns is shown, even if the old secret is part of
-  it. Withholding that too would lose real entries in a field that the host has reused.
-- **Is text hidden if one write both hides and uncovers it?** It's taken not to be, since the terminal
-  showed it. So if the host's hidden text is long enough to go round the screen and over its own
-  attribute, it's shown. Withholding it would also lose text that's painted before its visible attribute.
-- **Should a flag quote a misaddressed entry?** It does, as far as the entry lies in a visible field.
-  So a PIN that's addressed to the label before its hidden field shows there, whole or in part.
-- **Is a hidden field's size a secret?** It's taken not to be. The field leaves a blank gap, as it did
-  on the terminal. So if the host starts the next field right after its hidden text, and not at a fixed
-  position, the gap shows how long that text was. The length of the clerk's text never shows.
+- **May a damage message still give its line's number and the kind of fault?** The number counts any
+  lines that hidden entries took up before it, and the fault may be in a hidden entry, such as a control
+  character. Strictly, that's more than rule 1 allows. But a session with no irregular hidden entry also
+  has to keep the output that it had, so the messages are unchanged. They tell no text and no length.
 
 ## Rules that must always hold
 1. Nothing that a write leaves in a hidden field, or that a reply addresses to one, appears in any
    output, or in any message. No output, message or exit code tells anything of a reply's entries in
-   hidden input fields, except whether at least one was irregular.
+   hidden input fields, except whether at least one was irregular (but see the open question).
 2. A field that the terminal didn't return keeps what it held.
 3. A returned field holds just what was returned, so one that's returned empty is cleared.
 4. A reply that writes into a protected field is flagged, and doesn't change that field.
@@ -34,15 +19,22 @@
 8. A reply that would be flagged in a visible field is flagged in a hidden one too.
 
 ## Other rules
+- The session format is this project's own. It has no checksum, so damage that leaves a valid session
+  isn't noticed.
 - Every reply makes a form. A screen that was painted but never answered makes none.
 - CLEAR's form shows the screen just before it was blanked.
 - A screen with no fields is one input field, which starts at row 1, column 1.
 - A field of size 0 can't be returned, so as an input field it's always `kept`. The position where it
   would start holds the next field's attribute, and an entry that's addressed there is that field's.
-- Whether text is hidden is settled when each host write ends. Text that the host or the clerk later
-  puts in a visible field is shown, even if it's the same as a secret.
-- A write into a protected field is flagged even if it's empty or changes nothing. The flag gives the
-  text, as far as it lies inside that field.
+- Whether text is hidden is settled when each host write ends, so text that one write both hides and
+  uncovers is shown. So is text that the host or the clerk later puts in a visible field, even if it's
+  the same as a secret.
+- Text that a later write uncovers stays withheld, and its field says so. But whatever the terminal
+  returns for a field that's visible by then is shown.
+- A hidden field's size is no secret. It leaves a blank gap, as it did on the terminal.
+- A write into a protected field is flagged even if it's empty or changes nothing. If the field is
+  hidden too, the form is flagged, with no position or text.
+- A flag quotes a misaddressed entry as far as it lies in the visible field that it's addressed to.
 - Three other things are flagged in a visible input field. Text that isn't addressed to the field's
   start isn't applied. Text that's too long is cut, and the excess isn't shown, since it might belong
   to a hidden field. If a field is returned twice, the last value stands and the flag gives the other.

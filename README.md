@@ -70,7 +70,23 @@ The host's orders start at row 1, column 1, and the screen's last position is fo
 | `field input`, `field protected` | Takes up one blank position, and starts a field that runs to the next such order's position. Add `hidden` to hide the field. Painting over that position removes it |
 
 A reply's key is ENTER or PF1 to PF24, or else PA1 to PA3 or CLEAR, which return no fields.
-[NOTES.md](NOTES.md) has the finer rules and the open questions.
+[NOTES.md](NOTES.md) has the finer rules and an open question.
+
+## Before you release a record
+
+A secret, or something of its length, can still reach the output in these ways:
+- **It's sent to a visible field.** A misaddressed PIN is listed as that field's value, or quoted in a
+  flag, as far as it lies in the field.
+- **Its field is uncovered and then returned.** All that the terminal returns is shown, even an old secret.
+- **One write both hides and uncovers it,** as when the host's text is too long for its hidden field and
+  the next field starts in the middle of it.
+- **The line that hides its field is lost or altered.** There's no checksum, so that may go unnoticed.
+- **The layout shows a hidden field's size.** It tells of the length of the host's hidden text too, if
+  the host puts something right after that text, or the text runs over the next field.
+- **A form tells whether any hidden entry was irregular.** If none was, each fitted its field. If one
+  was, it may have been longer.
+- **A damage message gives a line's number and the kind of fault.** That can tell how many lines hidden
+  entries took up, or that a secret had a character that the format refuses.
 
 ## What's proved, and what's tested
 
@@ -103,10 +119,11 @@ A form:
 A whole session:
 - Each write is painted on the screen. Each reply makes one form from that screen, with the next number
   and the reply's key and time. CLEAR then blanks the screen, and no other key does.
-- Two sessions that differ only in what the host's writes leave in hidden fields, or in the text of any
-  length that replies address to them, give the same forms and the same count of flagged ones. The fields
-  and the visible text have to be in the same places in both, and the same replies have to have an
-  irregular entry in a hidden input field.
+- The forms tell just two things of a reply's entries in hidden fields: whether any was in a protected
+  one, and whether any in an input one was irregular. Two sessions that agree on those give the same forms
+  and the same count of flagged ones, whatever the number, positions, text and length of such entries, and
+  whatever the host's writes leave in hidden fields. The fields and the visible text have to be in the
+  same places in both.
 - No line is replayed after one is found to be damaged. A session counts as complete only if none was,
   and the check for its last line passed.
 - Splitting a line into words and quoted text always ends, whatever bytes it has.
@@ -120,8 +137,9 @@ Only tested:
   not at all, and never when it's the session.
 
 Generated sessions are replayed from their text, and each whole form is compared with that of a plain
-model of a terminal. Others are run through the command with different hidden text, and have to give
-the same output, messages and exit code in each format.
+model of a terminal. Others are run through the command with different hidden text and entries that
+raise the same flags, and have to give the same output, messages and exit code in each format. They also
+have to flag the same forms with no field hidden.
 
 Positions and arithmetic that aren't proved to be in range are checked at run time. The proofs are
 about calls that return, so they don't rule out that such a check stops the program.
