@@ -88,6 +88,14 @@ test "a field of size 0 doesn't take an entry for the next field's attribute" {
   expect page.is_flagged() and page.has_unlisted_irregularity == (next == "input hidden")
 }
 
+test "a hidden field of size 0 answers only for an entry at its own attribute" {
+  column = each(1, 2)
+  painted = "host erase\nfield input hidden field input\nend\n"
+  page = forms(painted + "reply ENTER\nat 1 {column} \"\"\nend")[0]
+  expect page.has_unlisted_irregularity == (column == 1)
+  expect page.fields[0].flags.is_empty() == (column == 1)
+}
+
 test "when the host merges fields, each earlier form is named once, in order" {
   pages = forms("""
     host erase

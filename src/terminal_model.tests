@@ -213,7 +213,9 @@ fn Model.hidden_entries(self, tampering: Tampering?) -> Text {
   var line = ""
   for at in 0..@size {
     if not @spots[at].is_attribute or not @is_hidden_input(at) { continue }
-    start = @address(@start(at))
+
+    // A field of size 0 can only be addressed at its attribute.
+    start = @address(@cells(at).first() else at)
     filling = "?".repeat(@cells(at).size)
     line.add(match tampering {
       none => if filling == "" { "" } else { " at {start} {quoted(filling)}" }
