@@ -1,15 +1,16 @@
 # Notes
 
 ## Open questions
-- **May a damage message still give its line's number and the kind of fault?** The number counts any
-  lines that hidden entries took up before it, and the fault may be in a hidden entry, such as a control
-  character. Strictly, that's more than rule 1 allows. But a session with no irregular hidden entry also
-  has to keep the output that it had, so the messages are unchanged. They tell no text and no length.
+- **Should a search follow a link to a file that's outside the folder?** Only links to folders are ruled
+  out, so it does. Whoever can put a link in an archive can thus add any session that the user may read.
+- **Should the JSON's paths have `?` for a control character too?** That's only said of the text. A
+  program needs the path to open the file, so the JSON keeps them, and has `?` just for invalid bytes.
 
 ## Rules that must always hold
 1. Nothing that a write leaves in a hidden field, or that a reply addresses to one, appears in any
    output, or in any message. No output, message or exit code tells anything of a reply's entries in
-   hidden input fields, except whether at least one was irregular (but see the open question).
+   hidden input fields, except whether at least one was irregular. A damage message still gives
+   its line's number and the kind of fault.
 2. A field that the terminal didn't return keeps what it held.
 3. A returned field holds just what was returned, so one that's returned empty is cleared.
 4. A reply that writes into a protected field is flagged, and doesn't change that field.
@@ -17,6 +18,10 @@
 6. What the host displayed is never passed off as the clerk's entry, nor the other way round.
 7. A damaged session never passes for a complete one.
 8. A reply that would be flagged in a visible field is flagged in a hidden one too.
+9. A search that says it's complete has read every file to its end, and gives every matching form
+   once, and no other.
+10. Each form that a search gives is exactly as recovering its session alone gives it.
+11. No condition of a search can tell more about hidden or withheld text than recovering the session does.
 
 ## Other rules
 - The session format is this project's own. It has no checksum, so damage that leaves a valid session
@@ -55,3 +60,23 @@
 - `--out` replaces an existing file, but never the session that's being read. A pipe doesn't say which
   file feeds it, so piped input never replaces a session with the same screen size and title, or a
   file that can't be read. The shell's own `>` and `>>` aren't checked.
+
+Searching:
+- `search` is the command only as the first operand. A session with that name is given as `./search`.
+- Two paths reach the same file if they lead to it by any spelling, symbolic link or hard link. A copy
+  is another file. A folder that can't be read is likewise one gap, however often it's reached.
+- A PATH that's a link to a folder is followed. Below a folder, only a link to a file is.
+- A path is shown as its PATH was typed, then a `/` unless that ends with one, and the names below it.
+- Below a folder, a broken link, a pipe or a device whose name ends in `.session` is a file that `can't
+  be read`. A pipe that's given as a PATH is read. A PATH that's a broken link doesn't exist.
+- A folder that can't be listed is a gap, in the place of its own path, and isn't counted as a file. So
+  is any other name below a folder that can't be looked up, since it may be a folder.
+- A file is `not a session` if it has no valid header, as when it's empty. If a read fails partway, the
+  forms before it are searched, and the file `can't be read`.
+- In a path, a control character is any that a session's quoted text can't have. That includes marks
+  that change the direction of text.
+- T is the argument after its option, even if it starts with a dash. Each T may be met by a different
+  value. Titles, keys, remarks and the wording of flags aren't searched.
+- If `--from` or `--to` is repeated, the last one counts, as for `--format`.
+- The files are listed before anything is written, so a new `--out` in a searched folder isn't searched.
+  If a PATH is a pipe, `--out` never replaces any session, since that may be what feeds it.
