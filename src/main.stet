@@ -2,10 +2,10 @@ import cli
 import file_details
 import io
 import ./output { Format }
-import ./parser
 import ./problem { Problem }
 import ./protocol { Header }
-import ./session { Damage, Ending, Session }
+import ./session { Damage, Ending }
+import ./session_file { Lines, ReadFailure }
 
 // Rebuilds the forms that were submitted in a block-terminal session.
 data Options {
@@ -20,49 +20,14 @@ Options is cli.Cli {
 
 type Refusal = not_a_session(Damage) | would_overwrite_session | might_overwrite_session
 
-// Counts lines, so that damage can be located without quoting it.
-type Lines { reader: io.Reader, number: Int = 0 }
-
-fn Lines.next(edit self) -> List<u8>? {
-  @number += 1
-  @reader.read_line()
-}
-
-fn read_header(edit lines: Lines) -> Header {
-  loop {
-    line = lines.next() else fail Problem.bad_header
-    if parser.read_header(line) is some(header) { return header }
-  }
-}
-
-// Writes each form as soon as it's complete, so memory doesn't grow with the session's length.
 fn write_forms(
   edit lines: Lines,
   header: Header,
   format: Format,
   add: fn([u8]) fails io.Error,
 ) -> Ending {
-  // After damage it's unknown which fields are hidden, so no more is read.
-  claim before Session.read_line(_, _) { not Session.read_line failed Problem }
-
-  // A session is called complete only if every line was sound and its end was found.
-  claim if succeeds and result.damage is none {
-    Session.finish returned _ and not Session.read_line failed Problem
-  }
-
-  var replay = Session.new(header.layout), damage: Damage? = none
   add(format.opening(header))
-  {
-    while lines.next() is some(line) {
-      if replay.read_line(line) is some(submitted) { add(format.form(submitted)) }
-    }
-
-    replay.finish()
-  } catch Problem(problem) {
-    damage = Damage { line: lines.number, problem }
-  }
-
-  ending = Ending { forms: replay.form_count, flagged: replay.flagged_count, damage }
+  ending = session_file.read_forms(edit lines, header, submitted => add(format.form(submitted)))
   add(format.closing(ending))
   ending
 }
@@ -80,26 +45,17 @@ fn open_session(source: Path?, target: Path?) -> io.Reader {
   (take file).into_reader()
 }
 
-// Whether there's a session with this header at `path`. The command's own output is never one.
-fn has_session(path: Path, header: Header) -> Bool {
-  if io.stat(path)?.kind != :file { return false }
-  var lines = Lines { reader: io.reader(path) }
-  found = read_header(edit lines) catch Problem(_) { return false }
-  found == header
-}
-
 fn run(options: Options) -> Ending {
   target = options.out?.path()
 
   // The header comes first, so that naming the wrong file leaves the output untouched.
-  var lines = Lines { reader: open_session(options.session.path(), target) }
-  header = read_header(edit lines) catch Problem(problem) {
+  var lines = Lines.new(open_session(options.session.path(), target))
+  header = session_file.read_header(edit lines) catch Problem(problem) {
     fail Refusal.not_a_session(Damage { line: lines.number, problem })
   }
 
   // A stream doesn't say which file feeds it, so that file can only be told by what it holds.
-  is_stream = lines.reader.size() is none
-  if is_stream and target is some(path) and has_session(path, header) {
+  if lines.is_stream() and target is some(path) and session_file.header_at(path) == header {
     fail Refusal.might_overwrite_session
   }
 
@@ -116,6 +72,7 @@ fn main() -> u8 {
       Refusal(:would_overwrite_session) => "recover-forms: --out names the session itself"
       Refusal(:might_overwrite_session) =>
         "recover-forms: --out names a session with the same header, which may be this one"
+      ReadFailure(failure) => "recover-forms: {failure.cause}"
       io.Error(cause) => "recover-forms: {cause}"
     })
   }
