@@ -1,19 +1,17 @@
 // Writes forms as one HTML document that needs no other file and no script.
 import markup
 import ./form { Form, Glyph, Ink, ListedField }
-import ./protocol { Header }
-import ./session { Ending }
 
 const style: Html = embed "style.html"
 
-pub fn opening(header: Header) -> Html {
+pub fn opening(title: Str) -> Html {
   """
     <!doctype html>
     <meta charset="utf-8">
     <meta name="viewport" content="width=device-width, initial-scale=1">
-    <title>{header.name()}</title>
+    <title>{title}</title>
     {style}
-    <h1>{header.name()}</h1>
+    <h1>{title}</h1>
     <p>On each screen: protected text, <span class="input">the host's text in an input field</span>,
     <span class="entered">entered on this form</span>,
     <span class="carried">entered on an earlier form</span>.</p>
@@ -21,13 +19,15 @@ pub fn opening(header: Header) -> Html {
     """
 }
 
-pub fn page(submitted: Form) -> Html {
+pub fn session_heading(text: Str) -> Html { "<h1><code>{text}</code></h1>\n" }
+
+pub fn page(submitted: Form, id_prefix: Str = "") -> Html {
   flagged: Html = if submitted.is_flagged() { " <span class='flag'>FLAGGED</span>" } else { "" }
   var unlisted = List<Html>()
   for message in submitted.unlisted_flags() { unlisted.push("<p class='flag'>FLAG: {message}</p>") }
 
   """
-    <section id="form-{submitted.number}">
+    <section id="{id_prefix}form-{submitted.number}">
     <h2>{submitted.heading()}{flagged}</h2>
     <pre>
     {submitted.rows.map(screen_row)}</pre>
@@ -41,9 +41,9 @@ pub fn page(submitted: Form) -> Html {
     """
 }
 
-pub fn closing(ending: Ending) -> Html {
-  if ending.damage is none { return "<p>{ending.summary()}</p>\n" }
-  "<p class='damaged'>{ending.summary()}</p>\n"
+pub fn closing_line(text: Str, is_complete: Bool) -> Html {
+  if is_complete { return "<p>{text}</p>\n" }
+  "<p class='damaged'>{text}</p>\n"
 }
 
 fn screen_row(glyphs: List<Glyph>) -> Html {

@@ -1,11 +1,14 @@
 // Writes exact field lists for a program to index, as one JSON object on each line.
 import json { Json }
+import system
 import time
+import ./findings { Findings, Gap }
 import ./form { Form, ListedField }
 import ./protocol { Header }
 import ./session { Ending }
 
 type Line = session(SessionLine) | form(FormLine) | end(EndLine)
+type SearchLine = session(FoundSessionLine) | gap(GapLine) | search_end(SearchEndLine)
 
 data SessionLine { title: Text?, rows: Int, columns: Int }
 
@@ -22,10 +25,16 @@ data FormLine {
 
 data EndLine { forms: Int, flagged: Int, is_complete: Bool, damage: Text? }
 
+data FoundSessionLine { path: Text, title: Text?, rows: Int, columns: Int }
+data GapLine { path: Text, reason: Text }
+data SearchEndLine { files: Int, forms: Int, matches: Int, is_complete: Bool }
+
 Line is Json { tag = :member("type") }
+SearchLine is Json { tag = :member("type") }
 SessionLine is Json { writes_null = true }
 FormLine is Json { writes_null = true }
 EndLine is Json { writes_null = true }
+FoundSessionLine is Json { writes_null = true }
 
 fn encode(line: Line) -> Text { json.encode(line) + "\n" }
 
@@ -53,5 +62,42 @@ pub fn closing(ending: Ending) -> Text {
     flagged: ending.flagged,
     is_complete: ending.damage is none,
     damage: ending.damage.map(damage => "{damage}"),
+  }))
+}
+
+fn encode_search(line: SearchLine) -> Text { json.encode(line) + "\n" }
+
+// JSON can escape a control character, but it has no way to write a byte that isn't UTF-8.
+fn valid_path(path: Str) -> Text {
+  bytes = system.raw_name_bytes(path)
+  var text = "", at = 0
+  while at < bytes.size {
+    (character, size) = bytes.decode_char(at) else ('?', 1)
+    text.push_char(character)
+    at += size
+  }
+
+  text
+}
+
+pub fn found_session(path: Str, header: Header) -> Text {
+  encode_search(:session(FoundSessionLine {
+    path: valid_path(path),
+    title: header.title,
+    rows: header.layout.rows,
+    columns: header.layout.columns,
+  }))
+}
+
+pub fn gap(missed: Gap) -> Text {
+  encode_search(:gap(GapLine { path: valid_path(missed.path), reason: missed.reason.message() }))
+}
+
+pub fn search_closing(found: Findings) -> Text {
+  encode_search(:search_end(SearchEndLine {
+    files: found.files,
+    forms: found.forms,
+    matches: found.matches,
+    is_complete: found.is_complete(),
   }))
 }

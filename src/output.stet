@@ -1,4 +1,6 @@
-// An output is an opening, a piece for each form, and a closing.
+// An output is an opening, a piece for each form, and a closing. A search also names each session
+// before its forms, and lists its gaps before the closing.
+import ./findings { Findings }
 import ./form { Form }
 import ./html_pages
 import ./json_lines
@@ -10,8 +12,8 @@ pub type Format = text | html | json
 
 pub fn Format.opening(self, header: Header) -> Text {
   match self {
-    :text => text_pages.opening(header)
-    :html => html_pages.opening(header).into_text()
+    :text => text_pages.opening(header.name())
+    :html => html_pages.opening(header.name()).into_text()
     :json => json_lines.opening(header)
   }
 }
@@ -27,7 +29,43 @@ pub fn Format.form(self, submitted: Form) -> Text {
 pub fn Format.closing(self, ending: Ending) -> Text {
   match self {
     :text => "\n{ending.summary()}\n"
-    :html => html_pages.closing(ending).into_text()
+    :html => html_pages.closing_line(ending.summary(), ending.damage is none).into_text()
     :json => json_lines.closing(ending)
+  }
+}
+
+const search_title = "Search results"
+
+pub fn Format.search_opening(self) -> Text {
+  match self {
+    :text => text_pages.opening(search_title)
+    :html => html_pages.opening(search_title).into_text()
+    :json => ""
+  }
+}
+
+pub fn Format.found_session(self, path: Str, header: Header) -> Text {
+  match self {
+    :text => "\n{findings.session_heading(path, header)}\n"
+    :html => html_pages.session_heading(findings.session_heading(path, header)).into_text()
+    :json => json_lines.found_session(path, header)
+  }
+}
+
+// Each session numbers its forms from 1, so an id in the HTML needs the file's number too.
+pub fn Format.found_form(self, submitted: Form, file_number: Int) -> Text {
+  match self {
+    :text | :json => @form(submitted)
+    :html => html_pages.page(submitted, "file-{file_number}-").into_text()
+  }
+}
+
+pub fn Format.search_closing(self, found: Findings) -> Text {
+  match self {
+    :text => "\n{found.closing_lines().join("\n")}\n"
+    :html => found.closing_lines()
+      .map(line => html_pages.closing_line(line, found.is_complete()).into_text())
+      .join("")
+    :json => found.gaps.map(json_lines.gap).join("") + json_lines.search_closing(found)
   }
 }

@@ -1,8 +1,10 @@
 // Replays generated sessions, from their text, beside a plain model of a terminal.
 import json
+import system
+import ./findings { Gap }
 import ./form { Glyph, Ink, ListedField }
 import ./protocol { Layout }
-import ./session { Session }
+import ./session { Damage, Session }
 import ./terminal_model { Model, Shape, Step, quoted }
 
 data JsonForm {
@@ -187,4 +189,46 @@ test "whatever is on the screen, each format's list gives back a field's exact v
   expect (decoded.displayed, decoded.entered, decoded.submitted)
     == (spelled(displayed), entered.map(spelled), value)
   expect (decoded.label else "") == spelled(label).trim()
+}
+
+test "a search names a session by its path, and by its title if it has one" {
+  layout = Layout { rows: 2, columns: 20 }
+  titled = Header { layout, title: `Branch "B"` }
+  expect Format.text.found_session("a/B", titled) == "\n" + `Session "a/B" "Branch ""B"""` + "\n"
+  expect Format.text.found_session("a", Header { layout, title: "" }) == "\nSession \"a\" \"\"\n"
+  expect Format.text.found_session("a", Header { layout, title: none }) == "\nSession \"a\"\n"
+}
+
+test "a path can't add a line or markup to any format" {
+  path = system.decode_file_name(concat(["é\"<b>\n\u{1b}", [0xe2, 0x82], "\\"]))
+  header = Header { layout: Layout { rows: 1, columns: 2 }, title: none }
+  found = Findings { gaps: [Gap { path, reason: :unreadable }] }
+  (format, shown) = each(
+    (Format.text, `"é""<b>????\"`),
+    (Format.html, `&quot;é&quot;&quot;&lt;b&gt;????\&quot;`),
+    (Format.json, `"path":"é\"<b>\n\u001b??\\",`),
+  )
+
+  expect format.found_session(path, header).contains(shown)
+  expect format.search_closing(found).contains(shown)
+}
+
+test "a search closes with its gaps, and says that it's complete only if it has none" {
+  whole = Findings { files: 20_000, forms: 40, matches: 1 }
+  counts = "files 20000, forms 40, matches 1."
+  members = `{"type":"search_end","files":20000,"forms":40,"matches":1,"is_complete":`
+  expect Format.text.search_closing(whole) == "\nEnd of search: {counts}\n"
+  expect Format.html.search_closing(whole) == "<p>End of search: {counts}</p>\n"
+  expect Format.json.search_closing(whole) == members + "true}\n"
+
+  reason = "line 7: expected a row and a column that are on the screen"
+  gap = Gap { path: "a", reason: :damaged(Damage { line: 7, problem: :bad_position }) }
+  torn = Findings { ..whole, gaps: [gap] }
+  expect Format.text.search_closing(torn)
+    == "\nNOT FULLY SEARCHED \"a\": {reason}\nINCOMPLETE search: {counts}\n"
+  expect Format.html.search_closing(torn)
+    == "<p class='damaged'>NOT FULLY SEARCHED &quot;a&quot;: {reason}</p>\n"
+      + "<p class='damaged'>INCOMPLETE search: {counts}</p>\n"
+  expect Format.json.search_closing(torn)
+    == `{"type":"gap","path":"a","reason":"` + "{reason}\"}\n{members}false}\n"
 }

@@ -1,9 +1,8 @@
 // Writes forms as plain text, for a terminal, a printer or grep.
 import ./form { Form, ListedField }
-import ./protocol { Header }
 
-pub fn opening(header: Header) -> Text {
-  "{header.name()}\nA * marks each row in which the clerk entered text on that form.\n"
+pub fn opening(title: Str) -> Text {
+  "{title}\nA * marks each row in which the clerk entered text on that form.\n"
 }
 
 pub fn page(submitted: Form) -> Text {
@@ -47,4 +46,4 @@ fn listing(field: ListedField) -> Text {
   text
 }
 
-fn quote(value: Str) -> Text { "\"{value.replace("\"", "\"\"")}\"" }
+pub fn quote(value: Str) -> Text { "\"{value.replace("\"", "\"\"")}\"" }
