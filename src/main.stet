@@ -1,24 +1,38 @@
 import cli
 import file_details
 import io
+import ./archive { Archive }
+import ./findings { Findings }
 import ./output { Format }
 import ./problem { Problem }
 import ./protocol { Header }
+import ./search
 import ./session { Damage, Ending }
 import ./session_file { Lines, ReadFailure }
 
 // Rebuilds the forms that were submitted in a block-terminal session.
 data Options {
-  session: cli.FileOrDash,  // the session file, or - for standard input
-  format: Format = :text,   // what to write
-  out: cli.File?,           // write to FILE, and not to standard output
+  session: cli.FileOrDash?,  // the session file, or - for standard input
+  format: Format = :text,    // what to write
+  out: cli.File?,            // write to FILE, and not to standard output
+  command: Command?,
 }
+
+type Command =
+  | search(paths: Paths)  // find forms in session files
+
+type Paths = List<cli.File> where it.size > 0
 
 Options is cli.Cli {
-  session as "SESSION", format as "-f --format", out as "-o --out FILE"
+  session as "SESSION", format as "-f --format", out as "-o --out FILE", command as "COMMAND"
 }
 
-type Refusal = not_a_session(Damage) | would_overwrite_session | might_overwrite_session
+table Refusal             | message: Literal {
+  would_overwrite_session | "--out names the session itself"
+  might_overwrite_session | "--out names a session with the same header, which may be this one"
+  would_overwrite_archive | "--out names one of the files to search"
+  might_overwrite_archive | "--out names a session, which may be one that's piped in"
+}
 
 fn write_forms(
   edit lines: Lines,
@@ -45,13 +59,14 @@ fn open_session(source: Path?, target: Path?) -> io.Reader {
   (take file).into_reader()
 }
 
-fn run(options: Options) -> Ending {
-  target = options.out?.path()
-
+fn recover(source: cli.FileOrDash, format: Format, target: Path?) -> u8 {
   // The header comes first, so that naming the wrong file leaves the output untouched.
-  var lines = Lines.new(open_session(options.session.path(), target))
+  var lines = Lines.new(open_session(source.path(), target))
   header = session_file.read_header(edit lines) catch Problem(problem) {
-    fail Refusal.not_a_session(Damage { line: lines.number, problem })
+    return io.report(
+      2,
+      "recover-forms: {source}: not a session: {Damage { line: lines.number, problem }}",
+    )
   }
 
   // A stream doesn't say which file feeds it, so that file can only be told by what it holds.
@@ -59,31 +74,62 @@ fn run(options: Options) -> Ending {
     fail Refusal.might_overwrite_session
   }
 
-  var ending: Ending? = none
-  io.save_or_print(target, add => ending = write_forms(edit lines, header, options.format, add))
-  ending else panic("a save that succeeds has run its closure")
+  var saved: Ending? = none
+  io.save_or_print(target, add => saved = write_forms(edit lines, header, format, add))
+  ending = saved else panic("a save that succeeds has run its closure")
+
+  if ending.damage is some(damage) { return io.report(3, "recover-forms: {source}: {damage}") }
+  if ending.flagged > 0 {
+    return io.report(1, "recover-forms: {source}: flagged forms: {ending.flagged}")
+  }
+
+  0
+}
+
+fn search_archive(paths: [cli.File], format: Format, target: Path?) -> u8 {
+  var sessions = Archive.new()
+  for given in paths { sessions.add(given.text(), given.path()) }
+  if target is some(path) {
+    if sessions.has_file(path) { fail Refusal.would_overwrite_archive }
+    if sessions.has_stream() and session_file.header_at(path) is not none {
+      fail Refusal.might_overwrite_archive
+    }
+  }
+
+  var saved: Findings? = none
+  io.save_or_print(target, add => saved = search.write_results(sessions.items, format, add))
+  found = saved else panic("a save that succeeds has run its closure")
+
+  if not found.is_complete() {
+    return io.report(3, "recover-forms: search: gaps: {found.gaps.size}")
+  }
+
+  if found.flagged > 0 {
+    return io.report(1, "recover-forms: search: flagged matches: {found.flagged}")
+  }
+
+  0
+}
+
+fn run(options: Options) -> u8 {
+  target = options.out?.path()
+  if options.command is some(:search(paths)) {
+    return search_archive(paths, options.format, target)
+  }
+
+  source = options.session else return cli.report(
+    cli.invalid("recover-forms", "too few arguments for SESSION: expected 1")
+  )
+  recover(source, options.format, target)
 }
 
 fn main() -> u8 {
   options = cli.read<Options>("recover-forms") catch e { return cli.report(e) }
-  ending = run(options) catch e {
-    return io.report(2, match e {
-      Refusal(:not_a_session(damage)) => "recover-forms: {options.session}: not a session: {damage}"
-      Refusal(:would_overwrite_session) => "recover-forms: --out names the session itself"
-      Refusal(:might_overwrite_session) =>
-        "recover-forms: --out names a session with the same header, which may be this one"
+  run(options) catch e {
+    io.report(2, match e {
+      Refusal(refusal) => "recover-forms: {refusal.message}"
       ReadFailure(failure) => "recover-forms: {failure.cause}"
       io.Error(cause) => "recover-forms: {cause}"
     })
   }
-
-  if ending.damage is some(damage) {
-    return io.report(3, "recover-forms: {options.session}: {damage}")
-  }
-
-  if ending.flagged > 0 {
-    return io.report(1, "recover-forms: {options.session}: flagged forms: {ending.flagged}")
-  }
-
-  0
 }
