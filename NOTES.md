@@ -70,7 +70,7 @@ Searching:
 - Below a folder, a broken link, a pipe or a device whose name ends in `.session` is a file that `can't
   be read`. A pipe that's given as a PATH is read. A PATH that's a broken link doesn't exist.
 - A folder that can't be listed is a gap, in the place of its own path, and isn't counted as a file. So
-  is any other name below a folder that can't be looked up, since it may be a folder.
+  is one with a name that can't be looked up, though the rest of it is searched.
 - A file is `not a session` if it has no valid header, as when it's empty. If a read fails partway, the
   forms before it are searched, and the file `can't be read`.
 - In a path, a control character is any that a session's quoted text can't have. That includes marks
@@ -79,4 +79,5 @@ Searching:
   value. Titles, keys, remarks and the wording of flags aren't searched.
 - If `--from` or `--to` is repeated, the last one counts, as for `--format`.
 - The files are listed before anything is written, so a new `--out` in a searched folder isn't searched.
-  If a PATH is a pipe, `--out` never replaces any session, since that may be what feeds it.
+  If that list has a pipe, a broken link or a place that can't be looked into, `--out` never replaces any
+  session, since it may be one of the files to search.

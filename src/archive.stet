@@ -1,8 +1,9 @@
 // Works out which files a search's PATHs stand for.
 import io
+import system
 
-// A stream is a pipe or a device.
-pub type Kind = file | stream | unreadable_file
+// A stream is a pipe or a device that's given as a PATH.
+pub type Kind = file | stream | unreadable_file | unreadable_folder
 
 // `name` is the path as the results give it.
 pub data Item { name: Text, path: Path, kind: Kind, identity: Identity }
@@ -26,10 +27,12 @@ pub fn Archive.add(edit self, name: Str, path: Path) {
 }
 
 pub fn Archive.has_file(self, path: Path) -> Bool {
-  io.stat(path) is some(stat) and @seen.has(identity_of(stat))
+  stat = io.stat(path) else io.stat_no_follow(path) else return false
+  @seen.has(identity_of(stat))
 }
 
-pub fn Archive.has_stream(self) -> Bool { @items.any(item => item.kind is :stream) }
+// Whether `has_file` may miss one, since it feeds a stream or lies behind what can't be read.
+pub fn Archive.has_unknown_files(self) -> Bool { @items.any(item => item.kind is not :file) }
 
 fn items_at(name: Str, path: Path) -> List<Item> {
   found = io.stat(path) catch _ {
@@ -37,6 +40,37 @@ fn items_at(name: Str, path: Path) -> List<Item> {
   }
 
   stat = found else fail io.error(path, :missing)
-  kind = if stat.kind is :file { Kind.file } else { Kind.stream }
-  [Item { name, path, kind, identity: identity_of(stat) }]
+  identity = identity_of(stat)
+  match stat.kind {
+    :folder => items_below(name, path, identity).sorted_by(item => system.raw_name_bytes(item.name))
+    :file => [Item { name, path, kind: :file, identity }]
+    else => [Item { name, path, kind: :stream, identity }]
+  }
+}
+
+// This looks up each name itself, since `io.walk` drops a whole folder if one lookup fails. Each
+// failure gives the same gap, of which `add` keeps one.
+fn items_below(name: Str, folder: Path, identity: Identity) -> List<Item> {
+  gap = Item { name, path: folder, kind: :unreadable_folder, identity }
+  entries = io.list_names(folder) catch _ { return [gap] }
+  entries.flat_map(entry => {
+    path: Path = "{folder}/{entry}"
+    entry_items("{name.trim_suffix("/")}/{entry}", path.any_links()) catch _ { [gap] }
+  })
+}
+
+fn entry_items(name: Str, path: Path) -> List<Item> {
+  entry = io.stat_no_follow(path) else fail io.error(path, :missing)
+  if entry.kind is :folder { return items_below(name, path, identity_of(entry)) }
+  if not name.ends_with(".session") { return [] }
+
+  // A link that can't be followed stands for itself.
+  target = (io.stat(path) catch _ { none }) else entry
+  identity = identity_of(target)
+  match target.kind {
+    :folder => []
+    :file => [Item { name, path, kind: :file, identity }]
+    // Reading a pipe that nobody writes to would stall the search for good.
+    else => [Item { name, path, kind: :unreadable_file, identity }]
+  }
 }

@@ -19,7 +19,7 @@ data Options {
 }
 
 type Command =
-  | search(paths: Paths)  // find forms in session files
+  | search(paths: Paths)  // find forms in session files, and in folders of *.session files
 
 type Paths = List<cli.File> where it.size > 0
 
@@ -31,7 +31,8 @@ table Refusal             | message: Literal {
   would_overwrite_session | "--out names the session itself"
   might_overwrite_session | "--out names a session with the same header, which may be this one"
   would_overwrite_archive | "--out names one of the files to search"
-  might_overwrite_archive | "--out names a session, which may be one that's piped in"
+  might_overwrite_archive | "--out names a session, which may be one of the files to search"
+  nothing_to_search       | "there's no .session file to search"
 }
 
 fn write_forms(
@@ -89,9 +90,10 @@ fn recover(source: cli.FileOrDash, format: Format, target: Path?) -> u8 {
 fn search_archive(paths: [cli.File], format: Format, target: Path?) -> u8 {
   var sessions = Archive.new()
   for given in paths { sessions.add(given.text(), given.path()) }
+  if sessions.items.is_empty() { fail Refusal.nothing_to_search }
   if target is some(path) {
     if sessions.has_file(path) { fail Refusal.would_overwrite_archive }
-    if sessions.has_stream() and session_file.header_at(path) is not none {
+    if sessions.has_unknown_files() and session_file.header_at(path) is not none {
       fail Refusal.might_overwrite_archive
     }
   }

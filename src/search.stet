@@ -10,12 +10,12 @@ pub fn write_results(items: [Item], format: Format, add: fn([u8]) fails io.Error
   var found = Findings {}
   add(format.search_opening())
   for item in items {
-    found.files += 1
+    if item.kind is not :unreadable_folder { found.files += 1 }
     missed: Reason? = match item.kind {
       :file | :stream => search_file(item, format, edit found, add) catch ReadFailure(_) {
         :unreadable
       }
-      :unreadable_file => :unreadable
+      :unreadable_file | :unreadable_folder => :unreadable
     }
 
     if missed is some(reason) { found.gaps.push(Gap { path: item.name, reason }) }

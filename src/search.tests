@@ -1,4 +1,5 @@
 // These tests run searches through the real main, on a simulated machine.
+import file_details
 import server/scenarios {
   CommandResult, check_all_or_nothing, main_host, read_file, run_command, write_file,
 }
@@ -47,6 +48,7 @@ fn with_archive(scene: fn()) {
     ("in/a.session", torn),
     ("in/b.session", "Tape 12 index\n"),
     ("in/c.session", whole),
+    ("empty/readme.txt", menu),
     ("menu", menu),
     ("old", "kept\n"),
   ]
@@ -109,6 +111,7 @@ test "a search that's refused writes nothing" with scenarios {
   (arguments, message) = each(
     ("", "PATH"),
     ("menu -", "- isn't accepted"),
+    ("empty", "no .session file"),
     ("menu absent", "\"absent\": no such file or folder"),
   )
   out = each("", "--out old")
@@ -120,7 +123,8 @@ test "a search that's refused writes nothing" with scenarios {
 }
 
 test "--out is never one of the files to search" with scenarios {
-  arguments = each("menu in/c.session --out ./in/c.session", "old --out old")
+  arguments =
+    each("in --out in/c.session", "menu in/c.session --out ./in/c.session", "old --out old")
   with_archive(() => {
     expect run_command("search {arguments}") == CommandResult {
       exit_code: 2,
@@ -143,6 +147,14 @@ test "after a crash, a search's output is the old one or the new one" with scena
   with_archive(() => check_all_or_nothing("search menu --out old", except: [:error]))
 }
 
+// Makes one disk call fail, after `call` others have passed.
+fn run_with_failure(arguments: Str, call: Int) -> CommandResult {
+  main_host().edit_disk(disk => { disk.failing_calls = [call] })
+  result = run_command(arguments)
+  main_host().edit_disk(disk => { disk.failing_calls = [] })
+  result
+}
+
 test "a failed read is a gap that keeps the earlier forms, and a failed write never is"
     with scenarios {
   with_archive(() => {
@@ -155,9 +167,7 @@ test "a failed read is a gap that keeps the earlier forms, and a failed write ne
     var outcomes = Set<(Int, Text)>()
     for call in 0..50 {
       write_file("old", "kept\n")
-      main_host().edit_disk(disk => { disk.failing_calls = [call] })
-      code = run_command("search long --out old").exit_code
-      main_host().edit_disk(disk => { disk.failing_calls = [] })
+      code = run_with_failure("search long --out old", call).exit_code
       outcomes.add((code, read_file("old") else panic("the output was lost")))
     }
 
@@ -179,6 +189,63 @@ test "one session is still needed without `search`, and may have that name" with
     expect run_command("") == CommandResult {
       exit_code: 2,
       stderr: "recover-forms: too few arguments for SESSION: expected 1 (see --help)\n",
+    }
+  })
+}
+
+// The lines that name each session and each gap, and the last line.
+fn outline(arguments: Str) -> List<Text> {
+  printed = run_command("search {arguments}").stdout
+  starts = ["Session", "NOT", "INCOMPLETE", "End"]
+  printed.lines().filter(line => starts.any(start => line.starts_with(start))).map(line => "{line}")
+}
+
+test "a folder stands for its .session files, in byte order of their whole paths" with scenarios {
+  names = [
+    ".session", "B.session", "a-1/z.session", "a.session", "a/7.session", "a0.session",
+    "d.session/e.session", "é.session",
+  ]
+  folder = each("tree", "tree/")
+  with_archive(() => {
+    for name in names.reversed() + ["a/session", "b.SESSION", "c.session.bak"] {
+      write_file("tree/{name}", menu)
+    }
+
+    expect outline(folder)
+      == names.map(name => "Session \"tree/{name}\"")
+        + ["End of search: files 8, forms 8, matches 8."]
+  })
+}
+
+test "a folder that can't be read is one gap, and isn't counted as a file" with scenarios {
+  with_archive(() => {
+    for name in ["a/1", "b/1", "b/2", "c"] { write_file("tree/{name}.session", menu) }
+    main_host().run_function(() => file_details.chmod("tree/a", 0o300) catch e { panic("{e}") })
+    main_host().edit_disk(disk => { disk.denied = ["tree/b/1.session"] })
+    expect outline("tree ./tree tree/a") == [
+      `Session "tree/b/2.session"`,
+      `Session "tree/c.session"`,
+      `NOT FULLY SEARCHED "tree/a": can't be read`,
+      `NOT FULLY SEARCHED "tree/b": can't be read`,
+      "INCOMPLETE search: files 2, forms 2, matches 2.",
+    ]
+
+    expect run_command("search tree/a").exit_code == 3
+    expect run_command("search tree --out tree/a/1.session").exit_code == 2
+    expect read_file("tree/a/1.session") == menu
+  })
+}
+
+test "whichever disk call fails, a search is whole or says that it isn't, and replaces no session"
+    with scenarios {
+  with_archive(() => {
+    for name in ["a/1", "b"] { write_file("tree/{name}.session", menu) }
+    sound = run_command("search tree")
+    for call in 0..50 {
+      result = run_with_failure("search tree", call)
+      expect result == sound or (result.exit_code == 3 and result.stdout.contains("\nINCOMPLETE"))
+      expect run_with_failure("search tree --out tree/a/1.session", call).exit_code == 2
+      expect read_file("tree/a/1.session") == menu
     }
   })
 }

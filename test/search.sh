@@ -1,0 +1,73 @@
+#!/bin/sh
+# Searches real folders that have links, pipes and odd names.
+set -eu
+
+expect_exit() {
+  expected=$1
+  shift
+  code=0
+  "$PROGRAM" search "$@" > out 2> err || code=$?
+  [ "$code" = "$expected" ] || { echo "$*: exited with $code, not $expected: $(cat err)"; exit 1; }
+}
+
+expect_outline() {
+  grep -E '^(Session|NOT|INCOMPLETE|End)' out > outline
+  diff - outline
+}
+
+printf 'session 1 1\nreply ENTER\nend\nend session\n' > original
+mkdir in elsewhere odd
+for name in in/a.session elsewhere/linked elsewhere/unlinked.session; do cp original $name; done
+
+ln -s a.session in/b.session
+ln in/a.session in/c.session
+ln -s ../elsewhere/linked in/d.session
+ln -s ../elsewhere in/e.session
+ln -s . in/f
+ln -s absent in/g.session
+ln -s h.session in/h.session
+mkfifo in/i.session
+ln -s in shortcut
+
+expect_exit 3 shortcut in
+expect_outline <<'END'
+Session "shortcut/a.session"
+Session "shortcut/d.session"
+NOT FULLY SEARCHED "shortcut/g.session": can't be read
+NOT FULLY SEARCHED "shortcut/h.session": can't be read
+NOT FULLY SEARCHED "shortcut/i.session": can't be read
+INCOMPLETE search: files 5, forms 2, matches 2.
+END
+
+# By whatever name, and however it arrives, a file to search is never overwritten.
+for name in in/a.session in/b.session in/c.session elsewhere/linked in/g.session; do
+  expect_exit 2 shortcut --out $name
+  grep -q -e --out err
+done
+
+cat in/a.session | expect_exit 2 /dev/stdin --out in/a.session
+cmp original in/a.session
+cmp original elsewhere/linked
+cat in/a.session | expect_exit 0 /dev/stdin
+expect_outline <<'END'
+Session "/dev/stdin"
+End of search: files 1, forms 1, matches 1.
+END
+
+# An invalid byte sorts as itself, and no name can forge a line.
+for name in '\377c' '\303\251b' '\200a' '"\nEnd of search'; do
+  cp original "odd/$(printf "$name").session"
+done
+
+expect_exit 0 odd --out odd/new.session
+cp odd/new.session out
+expect_outline <<'END'
+Session "odd/""?End of search.session"
+Session "odd/?a.session"
+Session "odd/éb.session"
+Session "odd/?c.session"
+End of search: files 4, forms 4, matches 4.
+END
+
+# Lost output is a failure, and not a gap.
+[ ! -c /dev/full ] || expect_exit 2 original --out /dev/full
