@@ -2,6 +2,7 @@ import cli
 import file_details
 import io
 import ./archive { Archive }
+import ./conditions { Conditions }
 import ./findings { Findings }
 import ./output { Format }
 import ./problem { Problem }
@@ -19,7 +20,7 @@ data Options {
 }
 
 type Command =
-  | search(paths: Paths)  // find forms in session files, and in folders of *.session files
+  | search(paths: Paths, Conditions)  // find forms in session files, or in folders of them
 
 type Paths = List<cli.File> where it.size > 0
 
@@ -87,7 +88,7 @@ fn recover(source: cli.FileOrDash, format: Format, target: Path?) -> u8 {
   0
 }
 
-fn search_archive(paths: [cli.File], format: Format, target: Path?) -> u8 {
+fn search_archive(paths: [cli.File], conditions: Conditions, format: Format, target: Path?) -> u8 {
   var sessions = Archive.new()
   for given in paths { sessions.add(given.text(), given.path()) }
   if sessions.items.is_empty() { fail Refusal.nothing_to_search }
@@ -99,7 +100,10 @@ fn search_archive(paths: [cli.File], format: Format, target: Path?) -> u8 {
   }
 
   var saved: Findings? = none
-  io.save_or_print(target, add => saved = search.write_results(sessions.items, format, add))
+  io.save_or_print(
+    target,
+    add => saved = search.write_results(sessions.items, conditions, format, add),
+  )
   found = saved else panic("a save that succeeds has run its closure")
 
   if not found.is_complete() {
@@ -115,8 +119,8 @@ fn search_archive(paths: [cli.File], format: Format, target: Path?) -> u8 {
 
 fn run(options: Options) -> u8 {
   target = options.out?.path()
-  if options.command is some(:search(paths)) {
-    return search_archive(paths, options.format, target)
+  if options.command is some(:search(paths, conditions)) {
+    return search_archive(paths, conditions, options.format, target)
   }
 
   source = options.session else return cli.report(

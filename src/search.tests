@@ -111,6 +111,11 @@ test "a search that's refused writes nothing" with scenarios {
   (arguments, message) = each(
     ("", "PATH"),
     ("menu -", "- isn't accepted"),
+    ("menu --text x --text ''", "--text: can't be empty"),
+    ("menu --entered ''", "--entered: can't be empty"),
+    ("menu --from 1998-02-29", "--from must be a date"),
+    ("menu --to 1998-3-2", "--to must be a date"),
+    ("menu --from 1998-03-02 --to 1998-03-01", "--from is later than --to"),
     ("empty", "no .session file"),
     ("menu absent", "\"absent\": no such file or folder"),
   )
@@ -247,5 +252,193 @@ test "whichever disk call fails, a search is whole or says that it isn't, and re
       expect run_with_failure("search tree --out tree/a/1.session", call).exit_code == 2
       expect read_file("tree/a/1.session") == menu
     }
+  })
+}
+
+test "--text finds a value that was entered, and one that was cleared" with scenarios {
+  with_archive(() => {
+    write_file(
+      "archive/B.session",
+      `session 2 20 "Branch ""B"""`
+        + "\n"
+        + transfer("300-00001", "ENTER 1998-03-01T08:00:00Z", [`at 2 7 "300-00002"`])
+        + transfer("300-00001", "ENTER 1998-03-02T09:15:40Z", [`at 2 7 "114-20931"`])
+        + "end session\n",
+    )
+    write_file(
+      "archive/a/7.session",
+      "session 2 20\n"
+        + transfer("114-20931", "PF5 1998-02-27T16:00:00Z", [`at 1 7 ""`])
+        + "end session\n",
+    )
+    write_file(
+      "archive/c.session",
+      "session 2 20 \"Branch C\"\n"
+        + transfer("300-00001", "ENTER", [`at 2 7 "300-00002"`, `at 1 2 "Oops"`])
+        + "end session\n",
+    )
+    write_file("archive/readme.txt", "Not searched: 114-20931\n")
+
+    stdout = """
+      {opening}
+      Session "archive/B.session" {`"Branch ""B"""`}
+
+      Form 2, sent with ENTER at 1998-03-02T09:15:40Z
+          +--------------------+
+        1 | From 300-00001     |
+        2*| To   114-20931     |
+          +--------------------+
+        1,2    displayed "From"
+        1,7    kept      From "300-00001"
+        2,2    displayed "To"
+        2,7    entered   To "114-20931"
+
+      Session "archive/a/7.session"
+
+      Form 1, sent with PF5 at 1998-02-27T16:00:00Z
+          +--------------------+
+        1 | From               |
+        2 | To                 |
+          +--------------------+
+        1,2    displayed "From"
+        1,7    cleared   From "" (was "114-20931")
+        2,2    displayed "To"
+        2,7    kept      To ""
+
+      End of search: files 3, forms 4, matches 2.
+
+      """
+    expect run_command("search archive --text 114-20931") == CommandResult { stdout }
+  })
+}
+
+// Searching this session, whose title is "T" and which has no flags, has to give just these forms.
+fn expect_matches(session: Str, conditions: Str, numbers: [Int]) {
+  with_archive(() => {
+    write_file("one", session)
+    every_page = pages("one")
+    heading = if numbers.is_empty() { "" } else { "\nSession \"one\" \"T\"\n" }
+    expect run_command("search one {conditions}") == CommandResult {
+      stdout: "{opening}{heading}{numbers.map(number => every_page[number - 1]).join("")}\n"
+        + "End of search: files 1, forms {every_page.size}, matches {numbers.size}.\n",
+    }
+  })
+}
+
+test "each T has to lie within one value, and for --entered on that very form" with scenarios {
+  memos = """
+    session 2 20 "T"
+    host erase
+      at 1 7 field protected "Quayside" at 2 1 field protected "Memo" field input
+    end
+    reply PA1
+    end
+    reply ENTER
+      at 2 7 "Rent, 12 Quayside"
+    end
+    reply PF5
+    end
+    reply ENTER
+      at 2 7 "-Zoë ""a.c"" ["
+    end
+    end session
+    """
+  (conditions, numbers): (Str, List<Int>) = each(
+    ("--entered QUAYSIDE --entered rent", [2]),
+    ("--entered rent --entered zo", []),
+    ("--text memo --text '12 QUAYSIDE'", [2, 3, 4]),
+    ("--text rent --entered zo", [4]),
+    ("--text 'Memo Rent'", []),
+    ("--text -zOë", [4]),
+    ("--text ZOË", []),
+    (`--text '"A.C"'`, [4]),
+    ("--text R.nt", []),
+    (`--text '{'`, []),
+    ("--text PF5", []),
+  )
+  expect_matches(memos, conditions, numbers)
+}
+
+test "days are in UTC and include both ends, and a form with no time meets any" with scenarios {
+  times = [
+    "1998-03-01T23:59:59Z", "1998-03-02T00:00:00Z", "", "1998-03-31T23:59:59Z",
+    "1998-03-31T23:30:00-05:00", "1969-12-31T23:59:59.999999999Z", "9999-12-31T23:59:59Z",
+  ]
+  replies = times.map(sent => "reply ENTER {sent}\nend\n").join("")
+  (conditions, numbers): (Str, List<Int>) = each(
+    ("--from 1998-03-02 --to 1998-03-31", [2, 3, 4]),
+    ("--from 1998-04-01 --to 1998-04-01", [3, 5]),
+    ("--to 1969-12-31", [3, 6]),
+    ("--to 0000-01-01", [3]),
+    ("--from 9999-12-31", [3, 7]),
+  )
+  expect_matches("session 1 10 \"T\"\n{replies}end session\n", conditions, numbers)
+}
+
+test "no condition finds hidden or withheld text" with scenarios {
+  sign_on = """
+    session 1 24 "T"
+    host erase
+      field protected "PIN" field input hidden at 1 10 field protected hidden "4921" field protected
+    end
+    reply ENTER
+      at 1 6 "4921"
+    end
+    host write
+      at 1 5 field input at 1 10 field protected
+    end
+    reply ENTER
+    end
+    end session
+    """
+  expect_matches(sign_on, each("--text 4921", "--entered 4921"), [])
+}
+
+test "--text finds a flag's text, and the forms before damage" with scenarios {
+  with_archive(() => {
+    result = run_command("search in --text 207-")
+    expect result.exit_code == 3
+    expect result.stdout == """
+      {opening}
+      Session "in/a.session" "Torn"
+      {pages("in/a.session")[0]}
+      Session "in/c.session" "Whole"
+      {pages("in/c.session")[0]}
+      NOT FULLY SEARCHED "in/a.session": line 22: expected a row and a column that are on the screen
+      NOT FULLY SEARCHED "in/b.session": not a session
+      INCOMPLETE search: files 3, forms 3, matches 2.
+
+      """
+  })
+}
+
+test "the JSON has each session with its matches, and then the gaps" with scenarios {
+  with_archive(() => {
+    result = run_command("search in/c.session in --text 207- --format json")
+    expected: List<Text> = [
+      `{"type":"session","path":"in/c.session","title":"Whole","rows":2,"columns":20}`,
+      run_command("in/c.session -f json").stdout.lines()[1],
+      `{"type":"session","path":"in/a.session","title":"Torn","rows":2,"columns":20}`,
+      run_command("in/a.session -f json").stdout.lines()[1],
+      `{"type":"gap","path":"in/a.session",`
+        + `"reason":"line 22: expected a row and a column that are on the screen"}`,
+      `{"type":"gap","path":"in/b.session","reason":"not a session"}`,
+      `{"type":"search_end","files":3,"forms":3,"matches":2,"is_complete":false}`,
+    ]
+    expect result.exit_code == 3 and result.stdout == expected.join("\n") + "\n"
+  })
+}
+
+test "--flagged gives only the flagged forms" with scenarios {
+  with_archive(() => {
+    result = run_command("search in/c.session in/c.session --flagged")
+    expect result.exit_code == 1
+    expect result.stdout == """
+      {opening}
+      Session "in/c.session" "Whole"
+      {pages("in/c.session")[0]}
+      End of search: files 1, forms 2, matches 1.
+
+      """
   })
 }
