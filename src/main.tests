@@ -1,6 +1,6 @@
 // These tests run the real main on a simulated machine.
 import server/scenarios { CommandResult, check_all_or_nothing, read_file, run_command, write_file }
-import ./terminal_model { ClerkEntry, HostOrder, Model, Place, Shape, Step, Tampering }
+import ./terminal_model { SecretSession, Tampering }
 
 const transfer: Str = embed "../examples/transfer.session"
 const transfer_text: Str = embed "../examples/transfer.txt"
@@ -196,42 +196,6 @@ test "no format shows a hidden field" (format: Format) with scenarios {
       expect not printed.contains(secret)
     }
   })
-}
-
-fn session_text(
-  shape: Shape,
-  steps: [Step],
-  other_secret: Text?,
-  other_tampering: Tampering?,
-) -> Text {
-  var model = Model { ..Model.new(shape), other_secret, other_tampering }
-  for step in steps { model.take_step(step) }
-  "session {shape.rows} {shape.columns}\n{model.lines.join("\n")}\n"
-}
-
-// Each session has a hidden field that both sides write in, with any steps before and after it.
-data SecretSession {
-  shape: Shape,
-  earlier: List<Step>,
-  place: Place,
-  is_protected: Bool,
-  later: List<Step>,
-  is_cut: Bool,
-}
-
-fn SecretSession.text(self, other_secret: Text?, other_tampering: Tampering? = none) -> Text {
-  orders: List<HostOrder> = [:at(@place), :field(@is_protected, true), :text(1)]
-  hiding: List<Step> = [
-    :write(orders),
-    :enter([ClerkEntry { place: @place, is_aimed: true, length: 2 }]),
-  ]
-  records = session_text(
-    @shape,
-    @earlier + hiding + @later + [Step.enter([])],
-    other_secret,
-    other_tampering,
-  )
-  if @is_cut { records } else { records + "end session\n" }
 }
 
 test "sessions that differ only in hidden text give the same output, messages and exit code" (

@@ -1,9 +1,12 @@
 // These tests run searches through the real main, on a simulated machine.
 import file_details
+import json
 import server/scenarios {
   CommandResult, check_all_or_nothing, main_host, read_file, run_command, write_file,
 }
+import ./form { ListedField }
 import ./main
+import ./terminal_model { SecretSession }
 
 fn transfer(from: Str, reply: Str, entries: [Str]) -> Text {
   """
@@ -55,9 +58,10 @@ fn with_archive(scene: fn()) {
   scenarios.run(main.main, autostart: false, files: files, scene)
 }
 
-// The text pages that recovering this session alone gives, each with the blank line before it.
-fn pages(path: Str) -> List<Text> {
-  printed = run_command(path).stdout
+// The text pages that a command gives, such as recovering one session, each with the blank line
+// before it.
+fn pages(arguments: Str) -> List<Text> {
+  printed = run_command(arguments).stdout
   printed.split_text("\n\n").filter(part => part.starts_with("Form ")).map(page => "\n{page}\n")
 }
 
@@ -441,4 +445,113 @@ test "--flagged gives only the flagged forms" with scenarios {
 
       """
   })
+}
+
+// A generated session uses each character once, in order, so this picks a piece of its early text.
+data Snippet { start: terminal_model.Place, is_pair: Bool }
+
+fn Snippet.text(self) -> Text {
+  Text.from_chars(List.filled_by(if @is_pair { 2 } else { 1 }, offset => {
+    Char.of(u32(0x4e00 + @start + offset)) else panic("these are all characters")
+  }))
+}
+
+type Filter = text(Snippet) | entered(Snippet) | flagged
+type Filters = List<Filter> where it.size <= 2
+type SecretSessions = List<SecretSession> where 1 <= it.size <= 3
+
+fn as_arguments(filters: [Filter]) -> Text {
+  options = filters.map(filter => match filter {
+    :text(snippet) => "--text {snippet.text()}"
+    :entered(snippet) => "--entered {snippet.text()}"
+    :flagged => "--flagged"
+  })
+
+  options.join(" ")
+}
+
+data RecoveredForm { is_flagged: Bool, fields: List<ListedField> }
+
+RecoveredForm is json.Json
+
+fn RecoveredForm.passes(self, filter: Filter) -> Bool {
+  entered = @fields.map(field => field.entered else "")
+  others = @fields.map(field => field.displayed)
+    + @fields.map(field => field.submitted)
+    + @fields.flat_map(field => field.flags.map(flag => flag.text))
+  match filter {
+    :text(snippet) => (entered + others).join("\n").contains(snippet.text())
+    :entered(snippet) => entered.join("\n").contains(snippet.text())
+    :flagged => @is_flagged
+  }
+}
+
+test "a search gives what recovering each session and filtering its forms would" (
+  sessions: SecretSessions,
+  filters: Filters,
+) with scenarios {
+  with_archive(() => {
+    var expected = List<Text>(), gaps = List<Text>(), forms = 0, matches = 0, has_flag = false
+    for index, generated in sessions {
+      path = "tree/{index}.session"
+      write_file(path, generated.text(none))
+      alone = run_command("{path} -f json")
+      lines = alone.stdout.lines().map(line => "{line}")
+      matching = lines[1..lines.size - 1].filter(
+        line => filters.all(filter => json.decode<RecoveredForm>(line).passes(filter))
+      )
+      if not matching.is_empty() {
+        expected.push(lines[0].replace(`"title"`, "\"path\":\"{path}\",\"title\""))
+        expected.extend(matching)
+      }
+
+      if alone.exit_code == 3 {
+        reason = alone.stderr.trim_prefix("recover-forms: {path}: ").trim()
+        gaps.push("\{\"type\":\"gap\",\"path\":\"{path}\",\"reason\":\"{reason}\"}")
+      }
+
+      forms += lines.size - 2
+      matches += matching.size
+      has_flag = has_flag or matching.any(line => line.contains(`"is_flagged":true`))
+    }
+
+    last = "\{\"type\":\"search_end\",\"files\":{sessions.size},\"forms\":{forms},"
+      + "\"matches\":{matches},\"is_complete\":{gaps.is_empty()}}\n"
+    result = run_command("search tree -f json {as_arguments(filters)}")
+    expect result.stdout == (expected + gaps + [last]).join("\n")
+    expect result.exit_code == if gaps.size > 0 { 3 } else if has_flag { 1 } else { 0 }
+  })
+}
+
+fn html_sections(document: Str) -> List<Text> {
+  document.split_text("<section").list()[1..].map(rest => "{rest.cut_text("</section>").0}")
+}
+
+test "a search's pages are those of the session alone, but for their ids" (generated: SecretSession)
+    with scenarios {
+  with_archive(() => {
+    write_file("one", generated.text(none))
+    expect pages("search one") == pages("one")
+    expect html_sections(run_command("search one -f html").stdout.replace("file-1-", ""))
+      == html_sections(run_command("one -f html").stdout)
+  })
+}
+
+test "no search tells apart sessions that differ only in hidden text" (
+  generated: SecretSession,
+  filters: Filters,
+  format: Format,
+) with scenarios {
+  with_archive(
+    () => for guess in [as_arguments(filters), "--text 4", "--entered 4", "--text ' '"] {
+      command = "search one -f {format.name} {guess}"
+      write_file("one", generated.text(none))
+      original = run_command(command)
+      expect original.exit_code != 2
+      for secret in ["", "4921"] {
+        write_file("one", generated.text(secret))
+        expect run_command(command) == original
+      }
+    }
+  )
 }

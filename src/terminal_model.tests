@@ -340,3 +340,39 @@ pub fn Model.take_step(edit self, step: Step) {
 
   if step is :erase | :clear { @spots = List.filled(@size, Spot {}) }
 }
+
+fn session_text(
+  shape: Shape,
+  steps: [Step],
+  other_secret: Text?,
+  other_tampering: Tampering?,
+) -> Text {
+  var model = Model { ..Model.new(shape), other_secret, other_tampering }
+  for step in steps { model.take_step(step) }
+  "session {shape.rows} {shape.columns}\n{model.lines.join("\n")}\n"
+}
+
+// Each session has a hidden field that both sides write in, with any steps before and after it.
+pub data SecretSession {
+  shape: Shape,
+  earlier: List<Step>,
+  place: Place,
+  is_protected: Bool,
+  later: List<Step>,
+  is_cut: Bool,
+}
+
+pub fn SecretSession.text(self, other_secret: Text?, other_tampering: Tampering? = none) -> Text {
+  orders: List<HostOrder> = [:at(@place), :field(@is_protected, true), :text(1)]
+  hiding: List<Step> = [
+    :write(orders),
+    :enter([ClerkEntry { place: @place, is_aimed: true, length: 2 }]),
+  ]
+  records = session_text(
+    @shape,
+    @earlier + hiding + @later + [Step.enter([])],
+    other_secret,
+    other_tampering,
+  )
+  if @is_cut { records } else { records + "end session\n" }
+}

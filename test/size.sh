@@ -1,5 +1,5 @@
 #!/bin/sh
-# Runs a long session, and the largest screen with as many fields as it can hold.
+# Runs a long session, the largest screen with as many fields as it can hold, and a full archive.
 set -eu
 
 awk 'BEGIN {
@@ -66,3 +66,17 @@ for format in text html json; do
   done
   cmp least_overrun.out long_overrun.out
 done
+
+mkdir archive
+awk 'BEGIN {
+  for (n = 10000; n < 30000; n++) {
+    file = "archive/" n ".session"
+    print "session 1 20\nreply ENTER\nat 1 1 \"Account " n "\"\nend\nreply PF1\nend\nend session" > file
+    close(file)
+  }
+}'
+
+"$PROGRAM" search archive crowded archive > out
+[ "$(tail -n 1 out)" = 'End of search: files 20001, forms 40001, matches 40001.' ]
+"$PROGRAM" search archive --entered 'account 2999' > out
+[ "$(tail -n 1 out)" = 'End of search: files 20000, forms 40000, matches 10.' ]
