@@ -14,6 +14,14 @@ type Identity = inode(device: Int, number: Int) | spelling(Text)
 fn identity_of(stat: io.Stat) -> Identity { :inode(stat.device, stat.inode) }
 
 pub type Archive { pub readonly items: List<Item>, seen: Set<Identity> }
+  // No file is listed twice, and none is taken as listed unless it is.
+  claim every index, item in @items {
+    every earlier in 0..index { @items[earlier].identity != item.identity }
+  }
+  claim every item in @items { @seen.has(item.identity) }
+  claim every identity in @seen {
+    any item in @items { item.identity == identity }
+  }
 
 pub fn Archive.new() -> Archive { Archive { items: [], seen: Set() } }
 

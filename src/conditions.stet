@@ -17,7 +17,40 @@ pub Conditions is cli.Cli {
   text as "--text T", entered as "--entered T", from as "--from DAY", to as "--to DAY"
 }
 
+spec fn folded(text: Str) -> [u8] {
+  text.bytes.map(byte => if 'A' <= byte <= 'Z' { u8(byte + 32) } else { byte })
+}
+
+spec fn is_within(term: AnyText, value: Str) -> Bool { folded(value).contains(folded(term.text())) }
+
+spec fn is_entered_in(term: AnyText, field: ListedField) -> Bool {
+  field.entered is some(value) and is_within(term, value)
+}
+
+// The day's first second in UTC, counted from 1970.
+spec fn midnight(day: Date) -> Int { day.day_number() * 86_400 }
+
 pub fn Conditions.are_met_by(self, submitted: Form) -> Bool {
+  claim result
+    == ((every term in @text {
+      any field in submitted.fields {
+        is_within(term, field.displayed)
+          or is_entered_in(term, field)
+          or is_within(term, field.submitted)
+          or any flag in field.flags { is_within(term, flag.text) }
+      }
+    })
+      and (every term in @entered {
+        any field in submitted.fields { is_entered_in(term, field) }
+      })
+      and (if submitted.time is some(sent) and @from is some(day) {
+        sent.to_parts().0 >= midnight(day)
+      })
+      and (if submitted.time is some(sent) and @to is some(day) {
+        sent.to_parts().0 < midnight(day) + 86_400
+      })
+      and (if @flagged { submitted.is_flagged() }))
+
   @allows_time(submitted.time)
     and (not @flagged or submitted.is_flagged())
     and @text.all(term => submitted.fields.any(field => has_text(field, term)))

@@ -5,6 +5,7 @@ import ./conditions { Conditions }
 import ./findings { Findings, Gap, Reason }
 import ./output { Format }
 import ./problem { Problem }
+import ./session { Session }
 import ./session_file { Lines, ReadFailure }
 
 pub fn write_results(
@@ -13,6 +14,14 @@ pub fn write_results(
   format: Format,
   add: fn([u8]) fails io.Error,
 ) -> Findings {
+  // A search is complete only if it tried every item, and each was a session that was sound to its
+  // end.
+  claim if succeeds and result.is_complete() {
+    result.files == items.size
+      and search_item.calls.size == items.size
+      and every item in items { search_item(item) returned none }
+  }
+
   var found = Findings {}
   add(format.search_opening())
   for item in items {
@@ -36,12 +45,34 @@ fn search_item(
   edit found: Findings,
   add: fn([u8]) fails io.Error,
 ) -> Reason? {
+  claim if succeeds and result is none {
+    Lines.open(item.path) returned _
+      and last session_file.read_forms returned ending
+      and ending.damage is none
+  }
+
+  // No matching form is lost between the replay and its format.
+  claim if succeeds {
+    after Session.read_line(_, _) returned some(made) {
+      not conditions.are_met_by(made) or Format.found_form(submitted: made) called
+    }
+  }
+
   if item.kind is :unreadable_file | :unreadable_folder { return :unreadable }
 
   var lines = Lines.open(item.path)
   header = session_file.read_header(edit lines) catch Problem(_) { return :not_a_session }
   earlier_matches = found.matches
   ending = session_file.read_forms(edit lines, header, submitted => {
+    // Each form is given once if it matches, and otherwise not at all.
+    claim if succeeds {
+      Format.found_form.calls.size == if conditions.are_met_by(submitted) { 1 } else { 0 }
+    }
+
+    claim before Format.found_form(_, given, _) {
+      given == submitted and conditions.are_met_by(given)
+    }
+
     found.forms += 1
     if not conditions.are_met_by(submitted) { return }
 

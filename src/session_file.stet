@@ -49,6 +49,9 @@ pub fn read_forms(edit lines: Lines, header: Header, handle: fn(Form) fails io.E
     Session.finish returned _ and not Session.read_line failed Problem
   }
 
+  // Nor is it called complete unless the file was read to its end.
+  claim if succeeds and result.damage is none { last Lines.next returned none }
+
   var replay = Session.new(header.layout), damage: Damage? = none
   {
     while lines.next() is some(line) {
