@@ -4,6 +4,7 @@ Rebuilds the forms that were submitted in a block-terminal session. The host pai
 terminal returned only those that changed. This command replays both sides, and writes each screen as
 it stood when it was submitted, with a field list that tells what was displayed from what the clerk
 entered. Hidden fields are left out, and a reply that writes into a protected field is flagged.
+It can also search an archive of sessions.
 
 ## Running it
 
@@ -46,6 +47,44 @@ two are the form's `wrote_unlisted_field` and `has_unlisted_irregularity`.
 An output's last line counts its forms, and says whether the session was complete. If that line is
 missing, the run was cut short, as by a failed read.
 
+## Searching an archive
+
+    out/recover-forms search PATH... [conditions] [--format NAME] [--out FILE]
+    out/recover-forms search examples --text 114-20931 --from 1998-03-01 --to 1998-03-31
+
+A PATH is a session file of any name, or a folder. A folder stands for every file below it whose name
+ends in `.session`, in byte order of their paths. A link there is followed to a file, wherever that is,
+but not to a folder. PATHs go in the order given, and a file that's reached twice is searched once,
+under its first path. To recover a session that's named `search`, write `./search`.
+
+| A form has to meet all that are given | It does if |
+|-|-|
+| `--text T` | T is within one listed field's displayed, entered or submitted value, or one flag's quoted text |
+| `--entered T` | T is within one value that was entered on that very form |
+| `--from DAY`, `--to DAY` | Its time is on or after, or on or before, that UTC day. A form with no time meets both |
+| `--flagged` | It's flagged |
+
+`--text` and `--entered` may be repeated. T is literal, but for the case of A to Z, so a quotation mark
+isn't doubled. Hidden and withheld text is never found.
+
+Matching forms come whole, in order and with their own numbers, under `Session "PATH" "TITLE"`. A path
+has `?` for each control character or invalid byte. Damage, a file that isn't a session, or a file or
+folder that can't be read is a *gap*. The search goes on, and lists the gaps after the matches:
+
+    NOT FULLY SEARCHED "in/b.session": not a session
+    INCOMPLETE search: files 3, forms 3, matches 2.
+
+With no gap, the last line begins `End of search:`. It counts every file tried and every form recovered.
+The HTML has the same contents. The JSON has a `session` with its `path` before each session's matching
+forms, then each `gap`, and a `search_end`.
+
+| Exit code | Meaning |
+|-|-|
+| 0 | The search is complete, even if nothing matched |
+| 1 | It's complete, and a matching form is flagged |
+| 2 | The command line is wrong, a PATH doesn't exist, there's nothing to search, `--out` is one of the files to search, or a write failed |
+| 3 | There's a gap |
+
 ## Session files
 
 A session is UTF-8 text, in a simplified protocol that's modeled on the IBM 3270's.
@@ -70,7 +109,7 @@ The host's orders start at row 1, column 1, and the screen's last position is fo
 | `field input`, `field protected` | Takes up one blank position, and starts a field that runs to the next such order's position. Add `hidden` to hide the field. Painting over that position removes it |
 
 A reply's key is ENTER or PF1 to PF24, or else PA1 to PA3 or CLEAR, which return no fields.
-[NOTES.md](NOTES.md) has the finer rules and an open question.
+[NOTES.md](NOTES.md) has the finer rules and the open questions.
 
 ## Before you release a record
 
@@ -128,18 +167,32 @@ A whole session:
   and the check for its last line passed.
 - Splitting a line into words and quoted text always ends, whatever bytes it has.
 
+A search, from the list of files that was found for it:
+- The list has no file twice, going by the device and inode numbers that were looked up.
+- A search ends with no gap only if it opened every file on the list, and read a sound session from
+  each to the file's end.
+- A form meets the conditions exactly as the table above says.
+- Each form that's replayed goes unchanged to the format if it meets them, and otherwise doesn't.
+- Whether it does depends on the form and the conditions alone, so it tells no more of hidden text than
+  the form does.
+
 Only tested:
 - Reading session files, which includes noticing damage or a missing last line, and that messages never
   quote a line.
 - That each write and reply that's read is replayed, and that each form is written out.
 - Labels, how keys and times are spelled, the order of a form's lists, and the shading of input fields.
 - Turning forms into text, HTML and JSON, choosing the exit code, and that `--out` is replaced whole or
-  not at all, and never when it's the session.
+  not at all, and never when it's the session or a file to search.
+- Finding and ordering a search's files, reading its conditions from the command line, that each match
+  is written just once, and its headings, the reasons for its gaps and its last line.
 
 Generated sessions are replayed from their text, and each whole form is compared with that of a plain
 model of a terminal. Others are run through the command with different hidden text and entries that
 raise the same flags, and have to give the same output, messages and exit code in each format. They also
-have to flag the same forms with no field hidden.
+have to flag the same forms with no field hidden. Searches of generated archives have to give what
+recovering each session and filtering its forms would, and the same results whatever is hidden. Others
+are run with each disk call failing in turn. That a search's memory doesn't grow with its forms or
+matches was only measured by hand, on 20,000 files with up to 200,000 forms in all.
 
 Positions and arithmetic that aren't proved to be in range are checked at run time. The proofs are
 about calls that return, so they don't rule out that such a check stops the program.
