@@ -1,10 +1,9 @@
 # Notes
 
 ## Open questions
-- **Should a search follow a link to a file that's outside the folder?** Only links to folders are ruled
-  out, so it does. Whoever can put a link in an archive can thus add any session that the user may read.
-- **Should the JSON's paths have `?` for a control character too?** That's only said of the text. A
-  program needs the path to open the file, so the JSON keeps them, and has `?` just for invalid bytes.
+- **May a CSV have a row for damage, or for a gap in a search?** The ticket gives none, but a saved CSV
+  of a damaged session would then pass for a complete one, against rule 7. So each gets a row (see CSV,
+  below). A sound session or a complete search has just the ticket's rows.
 
 ## Rules that must always hold
 1. Nothing that a write leaves in a hidden field, or that a reply addresses to one, appears in any
@@ -22,6 +21,10 @@
    once, and no other.
 10. Each form that a search gives is exactly as recovering its session alone gives it.
 11. No condition of a search can tell more about hidden or withheld text than recovering the session does.
+12. A CSV reader finds thirteen cells in every row, whatever the text or path.
+13. Each field's values in the CSV are exactly those that the JSON gives.
+14. The program reads only what its command line names, and what's below those folders. Below a PATH,
+    no link is followed out of that PATH's folder.
 
 ## Other rules
 - The session format is this project's own. It has no checksum, so damage that leaves a valid session
@@ -61,11 +64,18 @@
   file feeds it, so piped input never replaces a session with the same screen size and title, or a
   file that can't be read. The shell's own `>` and `>>` aren't checked.
 
+CSV:
+- Damage adds a last row with only `path` and `remarks`: `INCOMPLETE: the session is damaged at line …`.
+  A search ends with such a row for each gap, as `NOT FULLY SEARCHED: ` and the reason. Neither has totals.
+- A flag's text in `remarks` is quoted as in the text pages, before the cell itself is quoted.
+
 Searching:
 - `search` is the command only as the first operand. A session with that name is given as `./search`.
 - Two paths reach the same file if they lead to it by any spelling, symbolic link or hard link. A copy
   is another file. A folder that can't be read is likewise one gap, however often it's reached.
-- A PATH that's a link to a folder is followed. Below a folder, only a link to a file is.
+- A PATH that's a link to a folder is followed. Below a folder, only a link to a file inside that PATH
+  is. A link that leads out is a file of its own that `can't be read`, if its name ends in `.session`. That's
+  so even if it leads to a folder, or another PATH reaches its target.
 - A path is shown as its PATH was typed, then a `/` unless that ends with one, and the names below it.
 - Below a folder, a broken link, a pipe or a device whose name ends in `.session` is a file that `can't
   be read`. A pipe that's given as a PATH is read. A PATH that's a broken link doesn't exist.
@@ -74,10 +84,10 @@ Searching:
 - A file is `not a session` if it has no valid header, as when it's empty. If a read fails partway, the
   forms before it are searched, and the file `can't be read`.
 - In a path, a control character is any that a session's quoted text can't have. That includes marks
-  that change the direction of text.
+  that change the direction of text. The JSON's paths keep them, and have `?` just for invalid bytes.
 - T is the argument after its option, even if it starts with a dash. Each T may be met by a different
   value. Titles, keys, remarks and the wording of flags aren't searched.
 - If `--from` or `--to` is repeated, the last one counts, as for `--format`.
 - The files are listed before anything is written, so a new `--out` in a searched folder isn't searched.
-  If that list has a pipe, a broken link or a place that can't be looked into, `--out` never replaces any
-  session, since it may be one of the files to search.
+  If that list has a pipe, a link that can't be followed or a place that can't be looked into, `--out` never
+  replaces any session, since it may be one of the files to search.
