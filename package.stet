@@ -2,9 +2,8 @@ stet 55 sha384:26ddffcae810c9e652173bd82c143449b901fbec22662ef3d37be99e9c436ea6b
 
 // All that this program may access. If its code needs more, stet check says what to add.
 limits src/main.stet
-  // A search follows a link to a session file wherever it leads.
-  may read anything
+  may read args
   may edit $--out
   only src/main may use files except files.read
   only src/main, src/archive, src/session_file may use files.read
-  only src/archive may use system.Path.any_links
+  nobody may use system.Path.any_links

@@ -34,9 +34,10 @@ pub fn Archive.add(edit self, name: Str, path: Path) {
   }
 }
 
+// A link is listed as its target if it was followed, and otherwise as itself.
 pub fn Archive.has_file(self, path: Path) -> Bool {
-  stat = io.stat(path) else io.stat_no_follow(path) else return false
-  @seen.has(identity_of(stat))
+  stats = [io.stat(path), io.stat_no_follow(path)]
+  stats.any(found => found is some(stat) and @seen.has(identity_of(stat)))
 }
 
 // Whether `has_file` may miss one, since it feeds a stream or lies behind what can't be read.
@@ -50,26 +51,32 @@ fn items_at(name: Str, path: Path) -> List<Item> {
   stat = found else fail io.error(path, :missing)
   identity = identity_of(stat)
   match stat.kind {
-    :folder => items_below(name, path, identity).sorted_by(item => system.raw_name_bytes(item.name))
+    :folder => items_below(path, "", name, path, identity)
+      .sorted_by(item => system.raw_name_bytes(item.name))
     :file => [Item { name, path, kind: :file, identity }]
     else => [Item { name, path, kind: :stream, identity }]
   }
 }
 
-// This looks up each name itself, since `io.walk` drops a whole folder if one lookup fails. Each
-// failure gives the same gap, of which `add` keeps one.
-fn items_below(name: Str, folder: Path, identity: Identity) -> List<Item> {
+// `prefix` is the folder's path below the root, with a final slash, or is empty for the root
+// itself. This looks up each name itself, since `io.walk` drops a whole folder if one lookup fails.
+// Each failure gives the same gap, of which `add` keeps one.
+fn items_below(root: Path, prefix: Str, name: Str, folder: Path, identity: Identity) -> List<Item> {
   gap = Item { name, path: folder, kind: :unreadable_folder, identity }
   entries = io.list_names(folder) catch _ { return [gap] }
   entries.flat_map(entry => {
-    path: Path = "{folder}/{entry}"
-    entry_items("{name.trim_suffix("/")}/{entry}", path.any_links()) catch _ { [gap] }
+    entry_items(root, prefix + entry, "{name.trim_suffix("/")}/{entry}") catch _ { [gap] }
   })
 }
 
-fn entry_items(name: Str, path: Path) -> List<Item> {
+fn entry_items(root: Path, below: Str, name: Str) -> List<Item> {
+  // By this path, a link can lead anywhere in the PATH's folder, but not out of it.
+  path = root.inside(below) else panic("a listing gives only plain names")
   entry = io.stat_no_follow(path) else fail io.error(path, :missing)
-  if entry.kind is :folder { return items_below(name, path, identity_of(entry)) }
+  if entry.kind is :folder {
+    return items_below(root, "{below}/", name, path, identity_of(entry))
+  }
+
   if not name.ends_with(".session") { return [] }
 
   // A link that can't be followed stands for itself.

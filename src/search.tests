@@ -245,6 +245,30 @@ test "a folder that can't be read is one gap, and isn't counted as a file" with 
   })
 }
 
+test "a link that leads out of its PATH is a gap, and another PATH can reach its target"
+    with scenarios {
+  with_archive(() => {
+    for name in ["tree/inside", "tree/sub/a.session"] { write_file(name, menu) }
+    main_host()
+      .run_function(
+        () => {
+          file_details.make_symlink("../inside", "tree/sub/b.session")
+          file_details.make_symlink("../../menu", "tree/sub/c.session")
+          file_details.make_symlink("../in", "tree/unnamed")
+        } catch e {
+          panic("{e}")
+        }
+      )
+    expect outline("tree menu") == [
+      `Session "tree/sub/a.session"`,
+      `Session "tree/sub/b.session"`,
+      `Session "menu"`,
+      `NOT FULLY SEARCHED "tree/sub/c.session": can't be read`,
+      "INCOMPLETE search: files 4, forms 3, matches 3.",
+    ]
+  })
+}
+
 test "whichever disk call fails, a search is whole or says that it isn't, and replaces no session"
     with scenarios {
   with_archive(() => {

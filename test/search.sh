@@ -32,12 +32,46 @@ ln -s in shortcut
 expect_exit 3 shortcut in
 expect_outline <<'END'
 Session "shortcut/a.session"
-Session "shortcut/d.session"
+NOT FULLY SEARCHED "shortcut/d.session": can't be read
+NOT FULLY SEARCHED "shortcut/e.session": can't be read
 NOT FULLY SEARCHED "shortcut/g.session": can't be read
 NOT FULLY SEARCHED "shortcut/h.session": can't be read
 NOT FULLY SEARCHED "shortcut/i.session": can't be read
-INCOMPLETE search: files 5, forms 2, matches 2.
+INCOMPLETE search: files 6, forms 1, matches 1.
 END
+
+# A link may lead anywhere in its PATH's folder, but by no route out of it.
+mkdir -p tree/sub tree2
+for name in tree/inside tree2/outside; do cp original $name; done
+ln -s ../inside tree/sub/up.session
+ln -s ../tree2 tree/door
+ln -s "$PWD/tree2/outside" tree/absolute.session
+ln -s door/outside tree/indirect.session
+ln -s ../tree2/outside tree/relative.session
+
+expect_exit 3 tree
+expect_outline <<'END'
+Session "tree/sub/up.session"
+NOT FULLY SEARCHED "tree/absolute.session": can't be read
+NOT FULLY SEARCHED "tree/indirect.session": can't be read
+NOT FULLY SEARCHED "tree/relative.session": can't be read
+INCOMPLETE search: files 4, forms 1, matches 1.
+END
+
+# Another PATH can reach the target, but that doesn't let the link lead there.
+for target in tree/inside tree/sub/up.session; do
+  expect_exit 3 tree/sub $target
+  expect_outline <<END
+Session "$target"
+NOT FULLY SEARCHED "tree/sub/up.session": can't be read
+INCOMPLETE search: files 2, forms 1, matches 1.
+END
+done
+
+# Nor is the output saved through a link that the search wouldn't follow.
+echo kept > tree2/outside
+expect_exit 2 tree --out tree/relative.session
+[ "$(cat tree2/outside)" = kept ]
 
 # By whatever name, and however it arrives, a file to search is never overwritten.
 for name in in/a.session in/b.session in/c.session elsewhere/linked in/g.session; do
