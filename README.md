@@ -35,6 +35,7 @@ two are the form's `wrote_unlisted_field` and `has_unlisted_irregularity`.
 | `text` (default) | Pages for a terminal, a printer or grep |
 | `html` | One self-contained document, whose screens mark who wrote each character |
 | `json` | One object on each line: a `session`, each `form`, and an `end`. A field has its `displayed`, `entered` (null if it wasn't returned) and `submitted` text |
+| `csv` | The field lists alone, for a [spreadsheet](#spreadsheets) |
 
 | Exit code | Meaning |
 |-|-|
@@ -44,8 +45,8 @@ two are the form's `wrote_unlisted_field` and `has_unlisted_irregularity`.
 | 3 | The session is damaged. The output has the forms before the damage, and says that it's incomplete |
 | 141 | The output is a pipe that was closed early, as by `head` |
 
-An output's last line counts its forms, and says whether the session was complete. If that line is
-missing, the run was cut short, as by a failed read.
+Except in CSV, an output's last line counts its forms, and says whether the session was complete. If
+that line is missing, the run was cut short, as by a failed read.
 
 ## Searching an archive
 
@@ -89,6 +90,36 @@ forms, then each `gap`, and a `search_end`.
 | 1 | It's complete, and a matching form is flagged |
 | 2 | The command line is wrong, a PATH doesn't exist, there's nothing to search, `--out` is one of the files to search, or a write failed |
 | 3 | There's a gap |
+
+## Spreadsheets
+
+    out/recover-forms examples/transfer.session --format csv --out transfer.csv
+    out/recover-forms search examples --flagged --format csv --out flagged.csv
+
+**Import the file as UTF-8, with every column as text.** Don't just open it. Values are never altered, so
+a spreadsheet would turn `00450` into 450, and take `=====`, or anything else like it, for a formula to run.
+
+    path,form,time,key,flagged,row,column,label,status,displayed,entered,submitted,remarks
+    pay.session,1,1998-03-02T09:15:40Z,ENTER,no,2,11,Amount,entered,,7200.00,7200.00,
+
+Each listed field has a row, and there's no title, picture or line of totals. A cell is quoted only if it
+has a comma or a quotation mark, which is doubled. Rows end with a line feed, and there's no byte order mark.
+
+- `path` is SESSION as typed, or the search's path, with `?` for each control character or invalid byte.
+- `flagged` is the form's, as `yes` or `no`.
+- The other cells up to `submitted` have the JSON's values. Null is empty, so go by `status` to tell a
+  field that was `cleared` from one that was `kept`.
+- `remarks` has the text pages' remarks, except `was …`, and then the field's flags, joined by `; `.
+- A flag on a hidden field has its own row, with only the first five cells and `remarks`. A form that would
+  have no row gets one with only the first five.
+
+Damage, and each gap in a search, adds a row at the end with only `path` and `remarks`:
+
+    torn.session,,,,,,,,,,,,INCOMPLETE: the session is damaged at line 4: a quotation mark isn't closed
+    in/b.session,,,,,,,,,,,,NOT FULLY SEARCHED: not a session
+
+If a run is cut short, as by a failed read, the rows that it printed don't show that. So check the exit
+code, or use `--out`, which saves a whole output or nothing.
 
 ## Session files
 

@@ -42,7 +42,8 @@ pub fn session_heading(path: Str, header: Header) -> Text {
 }
 
 // A file's name may have any bytes, so it could otherwise forge a line of the output.
-fn quote(name: Str) -> Text {
-  printable = name.chars.map(c => if c.is_unsafe_to_print() { '?' } else { c })
-  text_pages.quote(Text.from_chars(printable))
+pub fn printable_path(path: Str) -> Text {
+  Text.from_chars(path.chars.map(c => if c.is_unsafe_to_print() { '?' } else { c }))
 }
+
+fn quote(name: Str) -> Text { text_pages.quote(printable_path(name)) }

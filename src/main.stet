@@ -39,12 +39,13 @@ table Refusal             | message: Literal {
 fn write_forms(
   edit lines: Lines,
   header: Header,
+  name: Str,
   format: Format,
   add: fn([u8]) fails io.Error,
 ) -> Ending {
   add(format.opening(header))
-  ending = session_file.read_forms(edit lines, header, submitted => add(format.form(submitted)))
-  add(format.closing(ending))
+  ending = session_file.read_forms(edit lines, header, made => add(format.form(made, name)))
+  add(format.closing(ending, name))
   ending
 }
 
@@ -77,7 +78,10 @@ fn recover(source: cli.FileOrDash, format: Format, target: Path?) -> u8 {
   }
 
   var saved: Ending? = none
-  io.save_or_print(target, add => saved = write_forms(edit lines, header, format, add))
+  io.save_or_print(
+    target,
+    add => saved = write_forms(edit lines, header, source.text(), format, add),
+  )
   ending = saved else panic("a save that succeeds has run its closure")
 
   if ending.damage is some(damage) { return io.report(3, "recover-forms: {source}: {damage}") }

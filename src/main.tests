@@ -1,4 +1,5 @@
 // These tests run the real main on a simulated machine.
+import csv
 import server/scenarios { CommandResult, check_all_or_nothing, read_file, run_command, write_file }
 import ./terminal_model { SecretSession, Tampering }
 
@@ -256,6 +257,14 @@ test "however a session arrives, --out replaces its earlier pages and never the 
   })
 }
 
+fn count_forms(printed: Str, format: Format) -> Int {
+  match format {
+    :text | :html => printed.count("sent with")
+    :json => printed.count(`"type":"form"`)
+    :csv => Set.of(csv.rows(printed, ',')[1..].map(row => row[1])).count(number => number != "")
+  }
+}
+
 test "damage at any line gives the earlier forms, and outranks a flag" (format: Format)
     with scenarios {
   lines = transfer.lines().map(line => "{line}\n")
@@ -271,8 +280,7 @@ test "damage at any line gives the earlier forms, and outranks a flag" (format: 
       expect not result.stdout.contains("tulip")
 
       replies = earlier.split_text("\nreply ").list()[1..].count(rest => rest.contains("\nend\n"))
-      expect result.stdout.count(if format is :json { `"type":"form"` } else { "sent with" })
-        == replies
+      expect count_forms(result.stdout, format) == replies
     }
   )
 }

@@ -1,5 +1,6 @@
 // An output is an opening, a piece for each form, and a closing. A search also names each session
 // before its forms, and lists its gaps before the closing.
+import ./csv_rows
 import ./findings { Findings }
 import ./form { Form }
 import ./html_pages
@@ -8,29 +9,32 @@ import ./protocol { Header }
 import ./session { Ending }
 import ./text_pages
 
-pub type Format = text | html | json
+pub type Format = text | html | json | csv
 
 pub fn Format.opening(self, header: Header) -> Text {
   match self {
     :text => text_pages.opening(header.name())
     :html => html_pages.opening(header.name()).into_text()
     :json => json_lines.opening(header)
+    :csv => csv_rows.opening
   }
 }
 
-pub fn Format.form(self, submitted: Form) -> Text {
+pub fn Format.form(self, submitted: Form, path: Str) -> Text {
   match self {
     :text => text_pages.page(submitted)
     :html => html_pages.page(submitted).into_text()
     :json => json_lines.listing(submitted)
+    :csv => csv_rows.listing(submitted, path)
   }
 }
 
-pub fn Format.closing(self, ending: Ending) -> Text {
+pub fn Format.closing(self, ending: Ending, path: Str) -> Text {
   match self {
     :text => "\n{ending.summary()}\n"
     :html => html_pages.closing_line(ending.summary(), ending.damage is none).into_text()
     :json => json_lines.closing(ending)
+    :csv => csv_rows.closing(ending, path)
   }
 }
 
@@ -41,6 +45,7 @@ pub fn Format.search_opening(self) -> Text {
     :text => text_pages.opening(search_title)
     :html => html_pages.opening(search_title).into_text()
     :json => ""
+    :csv => csv_rows.opening
   }
 }
 
@@ -49,13 +54,14 @@ pub fn Format.found_session(self, path: Str, header: Header) -> Text {
     :text => "\n{findings.session_heading(path, header)}\n"
     :html => html_pages.session_heading(findings.session_heading(path, header)).into_text()
     :json => json_lines.found_session(path, header)
+    :csv => ""
   }
 }
 
 // Each session numbers its forms from 1, so an id in the HTML needs the file's number too.
-pub fn Format.found_form(self, submitted: Form, file_number: Int) -> Text {
+pub fn Format.found_form(self, submitted: Form, path: Str, file_number: Int) -> Text {
   match self {
-    :text | :json => @form(submitted)
+    :text | :json | :csv => @form(submitted, path)
     :html => html_pages.page(submitted, "file-{file_number}-").into_text()
   }
 }
@@ -67,5 +73,6 @@ pub fn Format.search_closing(self, found: Findings) -> Text {
       .map(line => html_pages.closing_line(line, found.is_complete()).into_text())
       .join("")
     :json => found.gaps.map(json_lines.gap).join("") + json_lines.search_closing(found)
+    :csv => found.gaps.map(csv_rows.gap).join("")
   }
 }

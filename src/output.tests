@@ -23,7 +23,7 @@ JsonForm is json.Json
 fn expect_listed(submitted: Form) {
   flag_count = submitted.fields.sum(field => field.flags.size)
     + [submitted.wrote_unlisted_field, submitted.has_unlisted_irregularity].count(is_set => is_set)
-  expect json.decode<JsonForm>(Format.json.form(submitted)) == JsonForm {
+  expect json.decode<JsonForm>(Format.json.form(submitted, "-")) == JsonForm {
     number: submitted.number,
     key: submitted.key,
     is_flagged: flag_count > 0,
@@ -33,8 +33,8 @@ fn expect_listed(submitted: Form) {
     fields: submitted.fields,
   }
 
-  text = Format.text.form(submitted)
-  html = Format.html.form(submitted)
+  text = Format.text.form(submitted, "-")
+  html = Format.html.form(submitted, "-")
   for page in [text, html] {
     expect page.contains("Form {submitted.number}, sent with {submitted.key}")
     expect page.count("FLAG:") == flag_count and page.contains("FLAGGED") == (flag_count > 0)
@@ -69,12 +69,12 @@ fn html_glyphs(row: Str) -> List<Glyph> {
 
 // Each page has to show the whole screen, and mark what the clerk entered on it.
 fn expect_pictured(submitted: Form) {
-  document = Format.html.form(submitted)
+  document = Format.html.form(submitted, "-")
   [_, html, _] = document.split_text("pre>").list() else panic("one screen")
   expect html.trim_prefix("\n").trim_suffix("</").lines().map(row => html_glyphs(row))
     == submitted.rows
 
-  page = Format.text.form(submitted)
+  page = Format.text.form(submitted, "-")
   text = page.lines().filter(line => line.ends_with("|"))
   expect text.size == submitted.rows.size
   for index, row in submitted.rows {
@@ -100,7 +100,7 @@ test "every form matches the model's, and no format shows a secret" (
       expect_listed(submitted)
       expect_pictured(submitted)
       for format in Format.all {
-        expect not format.form(submitted).chars.any(character => model.secrets.has(character))
+        expect not format.form(submitted, "-").chars.any(character => model.secrets.has(character))
       }
     }
   }
@@ -126,7 +126,7 @@ test "a label's quotation marks don't pass the host's text off as the clerk's" {
       at 1 20 ""
     end
     """)
-  expect listed_line(Format.text.form(submitted), submitted.fields[1])
+  expect listed_line(Format.text.form(submitted, "-"), submitted.fields[1])
     == `  1,20   cleared   Type 'YES' or not ""`
 }
 
@@ -179,13 +179,14 @@ test "whatever is on the screen, each format's list gives back a field's exact v
 
   var values: List<Text> = [value]
   if entered is not none and not displayed.is_empty() { values.push(spelled(displayed)) }
-  expect quoted_parts(listed_line(Format.text.form(submitted), field)) == values
+  expect quoted_parts(listed_line(Format.text.form(submitted, "-"), field)) == values
 
   cell = if entered is some(typed) { "<code class='entered'>{as_html(typed)}</code>" } else { "" }
-  expect Format.html.form(submitted)
+  expect Format.html.form(submitted, "-")
     .contains("<td><code>{as_html(displayed)}</code></td><td>{cell}</td>")
 
-  decoded = json.decode<JsonForm>(Format.json.form(submitted)).fields.last() else panic("unlisted")
+  decoded =
+    json.decode<JsonForm>(Format.json.form(submitted, "-")).fields.last() else panic("unlisted")
   expect (decoded.displayed, decoded.entered, decoded.submitted)
     == (spelled(displayed), entered.map(spelled), value)
   expect (decoded.label else "") == spelled(label).trim()

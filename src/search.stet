@@ -69,7 +69,7 @@ fn search_item(
       Format.found_form.calls.size == if conditions.are_met_by(submitted) { 1 } else { 0 }
     }
 
-    claim before Format.found_form(_, given, _) {
+    claim before Format.found_form(_, given, _, _) {
       given == submitted and conditions.are_met_by(given)
     }
 
@@ -77,7 +77,7 @@ fn search_item(
     if not conditions.are_met_by(submitted) { return }
 
     if found.matches == earlier_matches { add(format.found_session(item.name, header)) }
-    add(format.found_form(submitted, found.files))
+    add(format.found_form(submitted, item.name, found.files))
     found.matches += 1
     if submitted.is_flagged() { found.flagged += 1 }
   })

@@ -1,5 +1,5 @@
 // Writes forms as plain text, for a terminal, a printer or grep.
-import ./form { Form, ListedField }
+import ./form { Form, ListedField, ListedFlag }
 
 pub fn opening(title: Str) -> Text {
   "{title}\nA * marks each row in which the clerk entered text on that form.\n"
@@ -39,11 +39,12 @@ fn listing(field: ListedField) -> Text {
   var text = "  {place} {field.status.name.pad_end(9)} {label}{quote(field.submitted)}"
   if not remarks.is_empty() { text.add(" ({remarks.join("; ")})") }
   text.push('\n')
-  for flag in field.flags {
-    text.add("         FLAG: {quote(flag.text)} at {flag.row},{flag.column}: {flag.kind.message}\n")
-  }
-
+  for flag in field.flags { text.add("         {flag_line(flag)}\n") }
   text
+}
+
+pub fn flag_line(flag: ListedFlag) -> Text {
+  "FLAG: {quote(flag.text)} at {flag.row},{flag.column}: {flag.kind.message}"
 }
 
 pub fn quote(value: Str) -> Text { "\"{value.replace("\"", "\"\"")}\"" }

@@ -21,10 +21,10 @@ end
 end session
 END
 
-for format in text html json; do
+for format in text html json csv; do
   expect_exit 0 "$PROGRAM" good --format $format --out saved
   expect_exit 0 "$PROGRAM" - --format $format < good
-  diff saved out
+  sed 's/^good,/-,/' saved | diff - out  # The CSV's rows start with SESSION.
   grep -q 'Zoë' out
   if grep 4921 out; then exit 1; fi
 done

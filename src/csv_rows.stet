@@ -1,0 +1,67 @@
+// Writes the field lists as CSV, for a spreadsheet.
+import ./findings { Gap }
+import ./form { Form, ListedField }
+import ./session { Ending }
+import ./text_pages
+
+pub const opening =
+  "path,form,time,key,flagged,row,column,label,status,displayed,entered,submitted,remarks\n"
+
+// A row has a path, these two groups of cells, and its remarks.
+type FormCells = [Text; 4]
+type FieldCells = [Text; 7]
+
+const no_form: FormCells = ["", "", "", ""]
+const no_field: FieldCells = ["", "", "", "", "", "", ""]
+
+pub fn listing(submitted: Form, path: Str) -> Text {
+  heading = form_cells(submitted)
+  rows = submitted.fields.map(field => row(path, heading, field_cells(field), remarks_on(field)))
+    + submitted.unlisted_flags().map(message => row(path, heading, no_field, "FLAG: {message}"))
+  if rows.is_empty() { row(path, heading, no_field, "") } else { rows.join("") }
+}
+
+// There's no line of totals, so without this row a damaged session would pass for a complete one.
+pub fn closing(ending: Ending, path: Str) -> Text {
+  damage = ending.damage else return ""
+  row(path, no_form, no_field, "INCOMPLETE: the session is damaged at {damage}")
+}
+
+pub fn gap(missed: Gap) -> Text {
+  row(missed.path, no_form, no_field, "NOT FULLY SEARCHED: {missed.reason.message()}")
+}
+
+fn form_cells(submitted: Form) -> FormCells {
+  sent = if submitted.time is some(moment) { "{moment}" } else { "" }
+  ["{submitted.number}", sent, submitted.key, if submitted.is_flagged() { "yes" } else { "no" }]
+}
+
+fn field_cells(field: ListedField) -> FieldCells {
+  [
+    "{field.row}",
+    "{field.column}",
+    field.label else "",
+    field.status.name,
+    field.displayed,
+    field.entered else "",
+    field.submitted,
+  ]
+}
+
+fn remarks_on(field: ListedField) -> Text {
+  (field.remarks() + field.flags.map(text_pages.flag_line)).join("; ")
+}
+
+fn row(path: Str, heading: FormCells, values: FieldCells, remarks: Str) -> Text {
+  var cells: List<Text> = [findings.printable_path(path)]
+  cells.extend(heading)
+  cells.extend(values)
+  cells.push(remarks)
+  cells.map(cell => escape(cell)).join(",") + "\n"
+}
+
+// The csv library would also quote a cell that starts with U+FEFF. No cell has a line break, since
+// neither a session's text nor a printable path can.
+fn escape(cell: Str) -> Text {
+  if cell.has(',') or cell.has('"') { text_pages.quote(cell) } else { cell }
+}
