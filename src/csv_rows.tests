@@ -1,6 +1,9 @@
 // These tests get CSV from the real main, on a simulated machine.
+import csv
+import json
 import server/scenarios { CommandResult, run_command, write_file }
 import ./main
+import ./terminal_model { SecretSession, quoted }
 
 fn with_tool(scene: fn()) { scenarios.run(main.main, autostart: false, scene) }
 
@@ -232,4 +235,129 @@ test "a search's gaps have a row each, after its matches" with scenarios {
       stderr: "recover-forms: search: gaps: 2\n",
     }
   })
+}
+
+data JsonForm {
+  number: Int,
+  time: Text?,
+  key: Text,
+  is_flagged: Bool,
+  wrote_unlisted_field: Bool,
+  has_unlisted_irregularity: Bool,
+  fields: List<ListedField>,
+}
+
+JsonForm is json.Json
+
+fn expected_remarks(field: ListedField) -> Text {
+  var text = ""
+  if field.wraps { text.add("; wraps past the screen's end") }
+  for number in field.carried_from { text.add("; showed the clerk's entry from form {number}") }
+  if field.is_partly_withheld { text.add("; some of what it displayed is withheld") }
+  for flag in field.flags {
+    text.add("; FLAG: {quoted(flag.text)} at {flag.row},{flag.column}: {flag.kind.message}")
+  }
+
+  text.trim_prefix("; ")
+}
+
+fn JsonForm.expected_rows(self, path: Str) -> List<List<Text>> {
+  var tails = List<List<Text>>()
+  for field in @fields {
+    tails.push([
+      "{field.row}",
+      "{field.column}",
+      field.label else "",
+      field.status.name,
+      field.displayed,
+      field.entered else "",
+      field.submitted,
+      expected_remarks(field),
+    ])
+  }
+
+  blanks: List<Text> = List.filled(7, "")
+  if @wrote_unlisted_field {
+    tails.push(blanks + ["FLAG: the reply wrote into a protected field that can't be shown"])
+  }
+
+  if @has_unlisted_irregularity {
+    tails.push(blanks + ["FLAG: the reply had an irregular entry in a field that can't be shown"])
+  }
+
+  if tails.is_empty() { tails.push(blanks + [""]) }
+  head: List<Text> = [
+    path,
+    "{@number}",
+    @time else "",
+    @key,
+    if @is_flagged { "yes" } else { "no" },
+  ]
+  tails.map(tail => head + tail)
+}
+
+// Whether it's recovered or searched, a CSV reader has to find what the session's JSON has.
+fn expect_as_in_json(text: Str, path: Str, shown_path: Str) {
+  with_tool(() => {
+    write_file(path, text)
+    reference = run_command("- -f json", input: text)
+    lines = reference.stdout.lines()
+    expected = lines[1..lines.size - 1].flat_map(
+      line => json.decode<JsonForm>(line).expected_rows(shown_path)
+    )
+
+    for command in ["", "search"] {
+      result = run_command("{command} '{path}' -f csv")
+      rows = csv.rows(result.stdout, ',')
+      expect result.exit_code == reference.exit_code
+      expect rows.all(cells => cells.size == 13)
+      expect rows[1..rows.size - if result.exit_code == 3 { 1 } else { 0 }] == expected
+    }
+  })
+}
+
+test "a generated session's rows have the JSON's values" (generated: SecretSession) with scenarios {
+  expect_as_in_json(generated.text(none), "one", "one")
+}
+
+// Text that a CSV writer or a spreadsheet treats specially.
+table Piece  | text: Str {
+  comma      | ","
+  quote      | `"`
+  space      | " "
+  formula    | "=1"
+  zeros      | "00"
+  backslash  | `\`
+  letter     | "é"
+  order_mark | "\u{feff}"
+}
+
+type Pieces = List<Piece> where it.size <= 4
+
+fn spelled(pieces: Pieces) -> Text { pieces.map(piece => piece.text).join("") }
+
+test "whatever the text or path, a reader finds thirteen cells with the JSON's values" (
+  name: Pieces,
+  label: Pieces,
+  displayed: Pieces,
+  entered: Pieces,
+) with scenarios {
+  text = """
+    session 1 20
+    host erase
+      field protected {quoted(spelled(label))} field input {quoted(spelled(displayed))}
+    end
+    reply ENTER 1998-03-31T23:30:00.120-05:00
+      at 1 2 {quoted(spelled(entered))}
+      at 1 {spelled(label).char_count() + 3} {quoted(spelled(entered))}
+    end
+    reply PF24 1969-12-31T23:59:59.999999999Z
+    end
+    """
+  expect_as_in_json(text, "{spelled(name)}\r\n\u{202e}", "{spelled(name)}???")
+}
+
+test "a cell that starts with U+FEFF isn't quoted" with scenarios {
+  input = "session 1 2\nreply ENTER\nat 1 1 \"\u{feff}a\"\nend\nend session\n"
+  expect_rows("-", input, 0, ["-,1,,ENTER,no,1,1,,entered,,\u{feff}a,\u{feff}a,"])
 }

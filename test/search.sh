@@ -103,5 +103,15 @@ Session "odd/?c.session"
 End of search: files 4, forms 4, matches 4.
 END
 
+cat > rows <<'END'
+"odd/""?End of search.session",1,,ENTER,no,1,1,,kept,,,,
+odd/?a.session,1,,ENTER,no,1,1,,kept,,,,
+END
+expect_exit 0 odd/*search.session odd/*a.session --format csv
+sed 1d out | diff rows -
+for name in odd/*search.session odd/*a.session; do
+  "$PROGRAM" "$name" --format csv | sed 1d
+done | diff rows -
+
 # Lost output is a failure, and not a gap.
 [ ! -c /dev/full ] || expect_exit 2 original --out /dev/full

@@ -31,6 +31,11 @@ done
 
 [ "$(grep -o '"status":"entered"' out | wc -l)" -eq 8192 ]
 
+"$PROGRAM" long --format csv > out
+[ "$(wc -l < out)" -eq 240001 ]
+"$PROGRAM" crowded --format csv > out
+[ "$(grep -c ',entered,a,b,b,$' out)" -eq 8192 ]
+
 # A run that's cut short doesn't end with a summary, or exit as if every form was recovered.
 { "$PROGRAM" long || echo $? > code; } | head -n 1 > /dev/null
 [ "$(cat code)" -eq 141 ]
@@ -54,9 +59,9 @@ with_secrets 0 0 > no_secrets
 with_secrets 16379 16379 > full_secrets
 with_secrets 0 16380 > least_overrun
 with_secrets 16379 2000000 > long_overrun
-for format in text html json; do
-  "$PROGRAM" no_secrets --format $format > expected 2>&1
-  "$PROGRAM" full_secrets --format $format > out 2>&1
+for format in text html json csv; do
+  "$PROGRAM" - --format $format < no_secrets > expected 2>&1
+  "$PROGRAM" - --format $format < full_secrets > out 2>&1
   cmp expected out
 
   for session in least_overrun long_overrun; do
@@ -80,3 +85,5 @@ awk 'BEGIN {
 [ "$(tail -n 1 out)" = 'End of search: files 20001, forms 40001, matches 40001.' ]
 "$PROGRAM" search archive --entered 'account 2999' > out
 [ "$(tail -n 1 out)" = 'End of search: files 20000, forms 40000, matches 10.' ]
+"$PROGRAM" search archive --format csv > out
+[ "$(wc -l < out)" -eq 40001 ]
