@@ -166,7 +166,8 @@ A secret, or something of its length, can still reach the output in these ways:
 ## What's proved, and what's tested
 
 The proofs start from the writes and replies that have been read from a session file, and end at the
-forms that the three formats are made from. They hold for every screen, write and reply.
+forms that the formats are made from, except for the CSV's quoting. They hold for every screen, write
+and reply.
 
 The screen:
 - Each position belongs to exactly one field. A field has everything from its start to the next
@@ -212,6 +213,10 @@ A search, from the list of files that was found for it:
 - Whether it does depends on the form and the conditions alone, so it tells no more of hidden text than
   the form does.
 
+A CSV row, below the column names:
+- Whatever its text or path, a strict CSV reader finds one whole row of thirteen cells, each with exactly
+  the text that was put in it. Which values are put there is only tested.
+
 Only tested:
 - Reading session files, which includes noticing damage or a missing last line, and that messages never
   quote a line.
@@ -219,16 +224,20 @@ Only tested:
 - Labels, how keys and times are spelled, the order of a form's lists, and the shading of input fields.
 - Turning forms into text, HTML and JSON, choosing the exit code, and that `--out` is replaced whole or
   not at all, and never when it's the session or a file to search.
+- That the CSV has the right rows, in order, with the JSON's values, and a row for damage or a gap.
+- That no link is followed out of a PATH's folder. Stet's runtime checks that on every read, along with
+  the limit on what may be read.
 - Finding and ordering a search's files, reading its conditions from the command line, that each match
   is written just once, and its headings, the reasons for its gaps and its last line.
 
 Generated sessions are replayed from their text, and each whole form is compared with that of a plain
 model of a terminal. Others are run through the command with different hidden text and entries that
 raise the same flags, and have to give the same output, messages and exit code in each format. They also
-have to flag the same forms with no field hidden. Searches of generated archives have to give what
-recovering each session and filtering its forms would, and the same results whatever is hidden. Others
-are run with each disk call failing in turn. That a search's memory doesn't grow with its forms or
-matches was only measured by hand, on 20,000 files with up to 200,000 forms in all.
+have to flag the same forms with no field hidden. Their CSV is read back by a CSV library, and compared
+with their JSON. Searches of generated archives have to give what recovering each session and filtering
+its forms would, and the same results whatever is hidden. Others are run with each disk call failing in
+turn. That a search's memory doesn't grow with its forms or matches was only measured by hand, on 20,000
+files with up to 200,000 forms in all.
 
 Positions and arithmetic that aren't proved to be in range are checked at run time. The proofs are
 about calls that return, so they don't rule out that such a check stops the program.

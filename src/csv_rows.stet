@@ -1,4 +1,6 @@
 // Writes the field lists as CSV, for a spreadsheet.
+part proofs/csv_rows
+
 import ./findings { Gap }
 import ./form { Form, ListedField }
 import ./session { Ending }
@@ -53,15 +55,37 @@ fn remarks_on(field: ListedField) -> Text {
 }
 
 fn row(path: Str, heading: FormCells, values: FieldCells, remarks: Str) -> Text {
+  // A reader finds one whole row, with just these thirteen cells.
+  claim read_row(result).place is :ended and read_row(result).cells.size == 13
+  claim read_row(result).cells[0] == findings.printable_path(path).bytes
+  claim every index, cell in heading { read_row(result).cells[1 + index] == cell.bytes }
+  claim every index, cell in values { read_row(result).cells[5 + index] == cell.bytes }
+  claim read_row(result).cells[12] == remarks.bytes
+
   var cells: List<Text> = [findings.printable_path(path)]
   cells.extend(heading)
   cells.extend(values)
   cells.push(remarks)
-  cells.map(cell => escape(cell)).join(",") + "\n"
+  line_of(cells)
 }
 
-// The csv library would also quote a cell that starts with U+FEFF. No cell has a line break, since
-// neither a session's text nor a printable path can.
+fn line_of(cells: [Text]) -> Text {
+  require cells.size > 0
+  claim read_row(result).place is :ended and read_row(result).cells == cells.map(cell => cell.bytes)
+
+  written = cells.map(cell => escape(cell))
+  proof reads_cells(cells, written)
+  written.join(",") + "\n"
+}
+
+// The csv library would also quote a cell that starts with U+FEFF. Neither a session's text nor a
+// printable path can have a line break, but a row stays whole without relying on that.
 fn escape(cell: Str) -> Text {
-  if cell.has(',') or cell.has('"') { text_pages.quote(cell) } else { cell }
+  claim result == escaped(cell)
+
+  if cell.bytes.any(byte => byte is ',' | '"' | '\r' | '\n') {
+    text_pages.quote(cell)
+  } else {
+    cell
+  }
 }
