@@ -74,8 +74,6 @@ proof fn reads_doubled_quotes(reader: Reader, text: [u8]) {
   if text.find_bytes("\"") is some(at) {
     rest = text[at + 1..]
     next = Reader { ..reader, cell: reader.cell + text[..at] + "\"" }
-    reads_up_to_quote(reader, text[..at])
-    reads_in_turn(reader, text[..at], "\"\"")
     prove read_bytes(reader, text[..at] + "\"\"") == next
     reads_in_turn(reader, text[..at] + "\"\"", rest.replace("\"", "\"\""))
     reads_doubled_quotes(next, rest)
