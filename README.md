@@ -165,16 +165,19 @@ A secret, or something of its length, can still reach the output in these ways:
 
 ## What's proved, and what's tested
 
-The proofs start from the writes and replies that have been read from a session file, and end at the
-forms that the formats are made from, except for the CSV's quoting. They hold for every screen, write
-and reply.
+The rules below are proved for every screen, write and reply. Reading those from a session file is only
+tested, and so is writing the forms out, apart from the CSV's quoting.
+
+The proofs go by what was read, so don't change a session during a run. If it's overwritten or added
+to, that may go unnoticed.
 
 The screen:
 - Each position belongs to exactly one field. A field has everything from its start to the next
   field, even past the screen's end.
 - After `host write`, a position has the last thing that was painted there, as the host's. One that
-  wasn't painted keeps its character and its author, or stays withheld. The one exception is that all
-  the contents of a hidden field are withheld.
+  wasn't painted keeps its character and its author.
+- The exception is a hidden field, whose contents are *withheld*: left out of the forms, even if a later
+  write uncovers them.
 
 A form:
 - Only visible fields are listed. All of them are, but for blank protected ones with nothing to report.
@@ -184,47 +187,47 @@ A form:
 - A protected field is `displayed`, and a reply never changes it. It has a protected-write flag exactly
   when the reply addresses it.
 - A form is flagged exactly when its reply addresses a protected field, or has an irregular entry in an
-  input field, hidden or not. Each flag in a visible field has its entry's kind, position and text.
+  input field, hidden or not. Each flag in a visible field says what was wrong and where, and has as much
+  of the entry's text as lies in that field.
 - If a form isn't flagged, each entry of its reply lies wholly inside an input field, and no two have
   the same address.
-- Each listed field has the right position, size and displayed text, and says whether it wraps, whether
-  some of it is withheld, and on which earlier forms the clerk typed in it.
+- Each listed field has the right position, size and displayed text, and says whether it wraps and
+  whether some of it is withheld. If it still displays text that the clerk typed, it says on which forms.
 - The picture has the screen's characters as the reply left them, each marked as the host's, as
   entered on this form or as entered on another. Hidden and withheld positions are blank.
 
 A whole session:
 - Each write is painted on the screen. Each reply makes one form from that screen, with the next number
   and the reply's key and time. CLEAR then blanks the screen, and no other key does.
-- The forms tell just two things of a reply's entries in hidden fields: whether any was in a protected
-  one, and whether any in an input one was irregular. Two sessions that agree on those give the same forms
-  and the same count of flagged ones, whatever the number, positions, text and length of such entries, and
-  whatever the host's writes leave in hidden fields. The fields and the visible text have to be in the
-  same places in both.
+- The forms, and the count of flagged ones, tell just two things of a reply's entries in hidden fields:
+  whether any was in a protected field, and whether any in an input field was irregular.
+- They tell nothing of the text that a write leaves in a hidden field, so long as that text doesn't change
+  where the fields and the visible text are.
 - No line is replayed after one is found to be damaged. A session counts as complete only if none was,
   and the check for its last line passed.
 - Splitting a line into words and quoted text always ends, whatever bytes it has.
 
 A search, from the list of files that was found for it:
-- The list has no file twice, going by the device and inode numbers that were looked up.
-- A search ends with no gap only if it opened every file on the list, and read a sound session from
-  each to the file's end.
+- The list has no file twice. Telling that two paths reach the same file is only tested.
+- A search ends with no gap only if it read every file on the list to its end, and found no damage.
 - A form meets the conditions exactly as the table above says.
-- Each form that's replayed goes unchanged to the format if it meets them, and otherwise doesn't.
-- Whether it does depends on the form and the conditions alone, so it tells no more of hidden text than
-  the form does.
+- Each recovered form that meets them is passed on unchanged to be written out, and no other is.
+- A match depends on the form and the conditions alone, so it tells no more of hidden text than the
+  form does.
 
 A CSV row, below the column names:
 - Whatever its text or path, a strict CSV reader finds one whole row of thirteen cells, each with exactly
   the text that was put in it. Which values are put there is only tested.
 
 Only tested:
-- Reading session files, which includes noticing damage or a missing last line, and that messages never
-  quote a line.
+- Reading session files, which includes each reply's time, noticing damage or a missing last line, and
+  that messages never quote a line.
 - That each write and reply that's read is replayed, and that each form is written out.
 - Labels, how keys and times are spelled, the order of a form's lists, and the shading of input fields.
 - Turning forms into text, HTML and JSON, choosing the exit code, and that `--out` is replaced whole or
-  not at all, and never when it's the session or a file to search.
-- That the CSV has the right rows, in order, with the JSON's values, and a row for damage or a gap.
+  not at all, and never when it's the session or a file to search. [NOTES.md](NOTES.md) gives the limits
+  of that for piped input.
+- That the CSV has just the right rows, in order, with the JSON's values, and a row for damage or a gap.
 - That no link is followed out of a PATH's folder. Stet's runtime checks that on every read, along with
   the limit on what may be read.
 - Finding and ordering a search's files, reading its conditions from the command line, that each match
