@@ -63,3 +63,83 @@ Each of these was seen, and could hurt, though no rule clearly forbids it.
 - 20,000 files, folders or links as PATHs (1.3 s at most), and 100,000 writes to the largest screen (6 s).
 
 Not tried: files that are unreadable by their permissions, since the review ran as root.
+
+## 2027-01-08, second review, at 76172bb
+
+This looked where the first didn't. No code has changed since that one, so its findings still stand.
+
+### Bugs, worst first
+
+**1. A value that the host partly repainted is reported as the clerk's entry.** Here the host caps an amount.
+
+    cat > capped.session <<'END'
+    session 1 20
+    host erase
+      field protected "Amount" field input
+    end
+    reply ENTER
+      at 1 9 "7200.00"
+    end
+    host write
+      at 1 9 "5000"
+    end
+    reply ENTER
+    end
+    end session
+    END
+    recover-forms search capped.session --text 5000
+
+- Right: a list that doesn't credit the clerk with `5000.00`, since only its `.00` is the clerk's. See
+  SPEC.md's "distinguish what was displayed from what the clerk entered", and rule 6 in NOTES.md.
+- Seen: `kept      Amount "5000.00" (showed the clerk's entry from form 1)`, with exit 0. The clerk's entry
+  on form 1 was `7200.00`, and this search doesn't give that form. The CSV's row is just what it would be
+  if the clerk had typed `5000.00`. The HTML's table has the same remark, and only its picture tells.
+- If the clerk enters `"JONES   "` and the host paints `SMITH`, all that's left of the entry is spaces. Yet
+  `"SMITH   "` has that remark too.
+
+**2. An entry that's addressed one position before a visible field's start loses all its text.** That's
+the position of the `field` order, which belongs to that field. The form is still flagged.
+
+    cat > early.session <<'END'
+    session 1 30
+    host erase
+      field protected "Limit 5000" at 1 15 field input
+    end
+    reply ENTER
+      at 1 1 " Limit 9000"
+      at 1 15 "207-55810"
+    end
+    end session
+    END
+    recover-forms early.session
+    recover-forms search early.session --text 9000
+
+- Right: flags that quote `Limit 9000` and `07-55810` at least, and one match. NOTES.md has a flag quote
+  an entry "as far as it lies in the visible field that it's addressed to". README.md calls that proved:
+  a flag "has as much of the entry's text as lies in that field". No field here is hidden.
+- Seen: `FLAG: "" at 1,1: …` and `FLAG: "" at 1,15: …`, as if the reply had sent nothing. The search ends
+  `End of search: files 1, forms 1, matches 0.`, with exit 0. An entry that's one position late is quoted whole.
+
+### For the owner to decide
+- **An interrupted `--out` leaves records in a hidden file.** SIGINT (Ctrl-C), SIGTERM or SIGHUP leaves the
+  output so far beside it, as `.a.csv.0eee5bb517eccbf6.saving~`. It stayed until `a.csv` was next saved, so
+  it would go out with a folder that's released whole. README.md says "a whole output or nothing".
+- **Two files can get the same path.** With `müller.session` and `möller.session` named in Latin-1, every
+  CSV row of both has `m?ller.session`, and no title tells whose form it is.
+
+### Tried, with no fault found
+All on the build that `stet release` gives, but for the options and the spellings of PATHs.
+- 6,000 random sessions (13,514 forms): labels, the text and HTML pictures, their inks and `*` marks against
+  a separate model, and both formats' field lists against the JSON.
+- 30,000 copies of the example with words or lines changed, against a separate grammar. Each had the same
+  verdict, damaged line and count of forms.
+- 5,000 random folder trees with links, hard links, odd names and overlapping PATHs, against a model of
+  what's searched and in what order. In 5,000 more, with absolute and roundabout links, none was followed out.
+- Files and folders that can't be read, listed, entered or written, by root without its override of modes.
+- PATHs with `/./`, `..` and `//`, and options that are repeated, joined, or come before `search`.
+- Pipes that wait 130 s, give a byte at a time or don't block, and closed standard streams. 3,000 PATHs
+  with 64 descriptors. Four runs saving one `--out` at once. A folder swapped for a link during a search.
+- A million orders on one line, and 300,000 flags on one form (0.5 s at most). A search took 14 MB in each
+  format, for 2,000 forms or 200,000.
+
+Not tried: the HTML in a browser or on paper, and the CSV in a spreadsheet.
