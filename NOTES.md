@@ -1,9 +1,7 @@
 # Notes
 
 ## Open questions
-- **May a CSV have a row for damage, or for a gap in a search?** The ticket gives none, but a saved CSV
-  of a damaged session would then pass for a complete one, against rule 7. So each gets a row (see CSV,
-  below). A sound session or a complete search has just the ticket's rows.
+None.
 
 ## Rules that must always hold
 1. Nothing that a write leaves in a hidden field, or that a reply addresses to one, appears in any
