@@ -446,3 +446,23 @@ test "the JSON keeps the two flags on hidden fields apart" with scenarios {
     expect lines[4] == `{"type":"end","forms":3,"flagged":2,"is_complete":true,"damage":null}`
   })
 }
+
+fn till(number: Int) -> Text {
+  "session 1 20 \"Till {number}\"\nhost erase\nfield protected \"Amount\" field input\nend\n"
+    + "reply ENTER\nat 1 9 \"{number}0.00\"\nend\n"
+}
+
+test "--out doesn't replace a session that isn't being read" with scenarios {
+  (arguments, path, contents): (Str, Str, Text) = each(
+    ("search --out in/a.session in/b.session", "in/a.session", till(1) + "end session\n"),
+    ("in/b.session --out tape-12.log", "tape-12.log", "# Tape 12\n" + till(1)),
+  )
+
+  with_tool(() => {
+    write_file("in/b.session", till(2) + "end session\n")
+    write_file(path, contents)
+    result = run_command(arguments)
+    expect read_file(path) == contents
+    expect result.exit_code == 2 and result.stdout == "" and result.stderr.contains("--out")
+  })
+}
