@@ -23,6 +23,7 @@ None.
 13. Each field's values in the CSV are exactly those that the JSON gives.
 14. The program reads only what its command line names, and what's below those folders. Below a PATH,
     no link is followed out of that PATH's folder.
+15. `--out` never replaces a file that has a session's header.
 
 ## Other rules
 - The session format is this project's own. It has no checksum, so damage that leaves a valid session
@@ -58,9 +59,9 @@ None.
 - Times are shown in UTC.
 - Reading stops at the first damaged line, since it's then unknown which fields are hidden. The
   record that has that line is dropped. A message gives the line's number, and never its text.
-- `--out` replaces an existing file, but never the session that's being read. A pipe doesn't say which
-  file feeds it, so piped input never replaces a session with the same screen size and title, or a
-  file that can't be read. The shell's own `>` and `>>` aren't checked.
+- `--out` may make a new file whose name ends in `.session`. If it names a link, the names of the link
+  and of its target both count. Text pages whose title is itself a valid header count as a session.
+- A descriptor such as `--out /dev/stdout` is refused only if its file is a session or is being read.
 
 CSV:
 - Damage adds a last row with only `path` and `remarks`: `INCOMPLETE: the session is damaged at line …`.
@@ -87,5 +88,3 @@ Searching:
   value. Titles, keys, remarks and the wording of flags aren't searched.
 - If `--from` or `--to` is repeated, the last one counts, as for `--format`.
 - The files are listed before anything is written, so a new `--out` in a searched folder isn't searched.
-  If that list has a pipe, a link that can't be followed or a place that can't be looked into, `--out` never
-  replaces any session, since it may be one of the files to search.

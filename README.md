@@ -41,12 +41,18 @@ two are the form's `wrote_unlisted_field` and `has_unlisted_irregularity`.
 |-|-|
 | 0 | Every form was recovered |
 | 1 | Every form was recovered, and some are flagged, as one in the example is |
-| 2 | The command line is wrong, the file isn't a session, or a read or a write failed |
+| 2 | The command line is wrong, the file isn't a session, `--out` is refused, or a read or a write failed |
 | 3 | The session is damaged. The output has the forms before the damage, and says that it's incomplete |
 | 141 | The output is a pipe that was closed early, as by `head` |
 
 Except in CSV, an output's last line counts its forms, and says whether the session was complete. If
 that line is missing, the run was cut short, as by a failed read.
+
+Whether recovering or searching, `--out` refuses to replace a file that has a session's header, has a
+name ending in `.session` in any case, can't be read, or is one that the command reads. It looks before
+it writes, and again just before it replaces the file. Any other file is replaced without a warning.
+**A compressed session isn't recognized,** so `zcat s.gz | recover-forms - --out s.gz` destroys it. The
+shell's own `>` and `>>` aren't checked either.
 
 ## Searching an archive
 
@@ -88,7 +94,7 @@ forms, then each `gap`, and a `search_end`.
 |-|-|
 | 0 | The search is complete, even if nothing matched |
 | 1 | It's complete, and a matching form is flagged |
-| 2 | The command line is wrong, a PATH doesn't exist, there's nothing to search, `--out` is one of the files to search, or a write failed |
+| 2 | The command line is wrong, a PATH doesn't exist, there's nothing to search, `--out` is refused, or a write failed |
 | 3 | There's a gap |
 
 ## Spreadsheets
@@ -225,8 +231,8 @@ Only tested:
 - That each write and reply that's read is replayed, and that each form is written out.
 - Labels, how keys and times are spelled, the order of a form's lists, and the shading of input fields.
 - Turning forms into text, HTML and JSON, choosing the exit code, and that `--out` is replaced whole or
-  not at all, and never when it's the session or a file to search. [NOTES.md](NOTES.md) gives the limits
-  of that for piped input.
+  not at all, and never when it's a session or a file to search. One that's put there in the moment
+  between the last look and the replacement would be missed.
 - That the CSV has just the right rows, in order, with the JSON's values, and a row for damage or a gap.
 - That no link is followed out of a PATH's folder. Stet's runtime checks that on every read, along with
   the limit on what may be read.

@@ -4,6 +4,6 @@ stet 55 sha384:26ddffcae810c9e652173bd82c143449b901fbec22662ef3d37be99e9c436ea6b
 limits src/main.stet
   may read args
   may edit $--out
-  only src/main may use files except files.read
-  only src/main, src/archive, src/session_file may use files.read
+  only src/destination may use files except files.read
+  only src/main, src/archive, src/destination, src/session_file may use files.read
   nobody may use system.Path.any_links

@@ -2,8 +2,8 @@
 import io
 import system
 
-// A stream is a pipe or a device that's given as a PATH.
-pub type Kind = file | stream | unreadable_file | unreadable_folder
+// A pipe or a device that's given as a PATH counts as a file.
+pub type Kind = file | unreadable_file | unreadable_folder
 
 // `name` is the path as the results give it.
 pub data Item { name: Text, path: Path, kind: Kind, identity: Identity }
@@ -40,9 +40,6 @@ pub fn Archive.has_file(self, path: Path) -> Bool {
   stats.any(found => found is some(stat) and @seen.has(identity_of(stat)))
 }
 
-// Whether `has_file` may miss one, since it feeds a stream or lies behind what can't be read.
-pub fn Archive.has_unknown_files(self) -> Bool { @items.any(item => item.kind is not :file) }
-
 fn items_at(name: Str, path: Path) -> List<Item> {
   found = io.stat(path) catch _ {
     return [Item { name, path, kind: :unreadable_file, identity: :spelling(name) }]
@@ -53,8 +50,7 @@ fn items_at(name: Str, path: Path) -> List<Item> {
   match stat.kind {
     :folder => items_below(path, "", name, path, identity)
       .sorted_by(item => system.raw_name_bytes(item.name))
-    :file => [Item { name, path, kind: :file, identity }]
-    else => [Item { name, path, kind: :stream, identity }]
+    else => [Item { name, path, kind: :file, identity }]
   }
 }
 

@@ -1,5 +1,6 @@
 // These tests give the real main every kind of file as its --out, on a simulated machine.
 import file_details
+import system
 import server/scenarios { CommandResult, main_host, read_file, run_command, write_file }
 import ./main
 
@@ -47,7 +48,7 @@ test "--out replaces a file only if it can be read, and has no session's header 
       .run_function(
         () => {
           if link is some(alias) {
-            file_details.make_symlink("out/{name.text}", "./{alias.text}")
+            file_details.make_symlink(system.any_path(path), "./{alias.text}")
           }
 
           if not is_readable { file_details.chmod("out/{name.text}", 0o200) }

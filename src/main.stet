@@ -1,9 +1,8 @@
 import cli
-import file_details
 import io
 import ./archive { Archive }
 import ./conditions { Conditions }
-import ./findings { Findings }
+import ./destination { Protected }
 import ./output { Format }
 import ./problem { Problem }
 import ./protocol { Header }
@@ -30,9 +29,7 @@ Options is cli.Cli {
 
 table Refusal             | message: Literal {
   would_overwrite_session | "--out names the session itself"
-  might_overwrite_session | "--out names a session with the same header, which may be this one"
   would_overwrite_archive | "--out names one of the files to search"
-  might_overwrite_archive | "--out names a session, which may be one of the files to search"
   nothing_to_search       | "there's no .session file to search"
 }
 
@@ -53,8 +50,9 @@ fn write_forms(
 fn open_session(source: Path?, target: Path?) -> io.Reader {
   opened: io.File? = if source is some(path) { io.open(path) } else { io.open_stdin() }
   file = take opened else return io.stdin()
-  if target is some(path) and file_details.metadata(path, true) is some(existing) {
-    if existing.is_same_file(file_details.metadata_of(file)) {
+  if target is some(path) {
+    found = io.stat(path) catch _ { fail Protected.unreadable }
+    if found is some(existing) and existing.is_same_file(file.stat()) {
       fail Refusal.would_overwrite_session
     }
   }
@@ -72,17 +70,8 @@ fn recover(source: cli.FileOrDash, format: Format, target: Path?) -> u8 {
     )
   }
 
-  // A stream doesn't say which file feeds it, so that file can only be told by what it holds.
-  if lines.is_stream() and target is some(path) and session_file.header_at(path) == header {
-    fail Refusal.might_overwrite_session
-  }
-
-  var saved: Ending? = none
-  io.save_or_print(
-    target,
-    add => saved = write_forms(edit lines, header, source.text(), format, add),
-  )
-  ending = saved else panic("a save that succeeds has run its closure")
+  ending =
+    destination.write(target, add => write_forms(edit lines, header, source.text(), format, add))
 
   if ending.damage is some(damage) { return io.report(3, "recover-forms: {source}: {damage}") }
   if ending.flagged > 0 {
@@ -97,18 +86,12 @@ fn search_archive(paths: [cli.File], conditions: Conditions, format: Format, tar
   for given in paths { sessions.add(given.text(), given.path()) }
   if sessions.items.is_empty() { fail Refusal.nothing_to_search }
   if target is some(path) {
-    if sessions.has_file(path) { fail Refusal.would_overwrite_archive }
-    if sessions.has_unknown_files() and session_file.header_at(path) is not none {
-      fail Refusal.might_overwrite_archive
-    }
+    is_searched = sessions.has_file(path) catch _ { fail Protected.unreadable }
+    if is_searched { fail Refusal.would_overwrite_archive }
   }
 
-  var saved: Findings? = none
-  io.save_or_print(
-    target,
-    add => saved = search.write_results(sessions.items, conditions, format, add),
-  )
-  found = saved else panic("a save that succeeds has run its closure")
+  found =
+    destination.write(target, add => search.write_results(sessions.items, conditions, format, add))
 
   if not found.is_complete() {
     return io.report(3, "recover-forms: search: gaps: {found.gaps.size}")
@@ -138,6 +121,7 @@ fn main() -> u8 {
   run(options) catch e {
     io.report(2, match e {
       Refusal(refusal) => "recover-forms: {refusal.message}"
+      Protected(reason) => "recover-forms: {reason.message}"
       ReadFailure(failure) => "recover-forms: {failure.cause}"
       io.Error(cause) => "recover-forms: {cause}"
     })

@@ -67,20 +67,18 @@ test "a session that's piped in isn't replaced by its own pages" with scenarios 
   with_tool(() => {
     result = run_command("- --out transfer", input: transfer)
     expect read_file("transfer") == transfer
-    expect result == CommandResult {
-      exit_code: 2,
-      stderr: "recover-forms: --out names a session with the same header, which may be this one\n",
-    }
+    expect result
+      == CommandResult { exit_code: 2, stderr: "recover-forms: --out names a session\n" }
   })
 }
 
-test "pages whose title looks like a header can still be replaced" with scenarios {
+test "pages whose title is a valid header are kept, like any file that has one" with scenarios {
   input = "session 1 1 \"session 1 1\"\nend session\n"
-  with_tool(
-    () => for _ in 0..2 {
-      expect run_command("- --out pages", input: input) == CommandResult {}
-    }
-  )
+  with_tool(() => {
+    expect run_command("- --out pages", input: input) == CommandResult {}
+    expect run_command("- --out pages", input: input)
+      == CommandResult { exit_code: 2, stderr: "recover-forms: --out names a session\n" }
+  })
 }
 
 test "damage keeps the earlier forms, and is located without being quoted" with scenarios {

@@ -18,8 +18,6 @@ pub fn Lines.open(path: Path) -> Lines {
   Lines.new(io.reader(path) catch cause { fail ReadFailure { cause } })
 }
 
-pub fn Lines.is_stream(self) -> Bool { @reader.size() is none }
-
 fn Lines.next(edit self) -> List<u8>? {
   @number += 1
   @reader.read_line() catch cause { fail ReadFailure { cause } }
@@ -32,12 +30,7 @@ pub fn read_header(edit lines: Lines) -> Header {
   }
 }
 
-// The header of the session at `path`, if there's one. The command's own output is never a session.
-pub fn header_at(path: Path) -> Header? {
-  if io.stat(path)?.kind != :file { return none }
-  var lines = Lines.open(path)
-  read_header(edit lines) catch Problem(_) { return none }
-}
+pub fn is_session_name(name: Str) -> Bool { name.lower_ascii().ends_with(".session") }
 
 // Passes on each form as soon as it's complete, so memory doesn't grow with the session's length.
 pub fn read_forms(edit lines: Lines, header: Header, handle: fn(Form) fails io.Error) -> Ending {

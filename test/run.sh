@@ -62,6 +62,14 @@ do
   diff pages out
 done
 
+# Nor is any other session. Standard output isn't replaced, so it may have any name, or none.
+expect_exit 2 "$PROGRAM" cut --out link
+diff original good
+"$PROGRAM" good --out /dev/stdout > printed.session
+diff pages printed.session
+expect_exit 2 "$PROGRAM" good --out printed.session
+{ rm removed; "$PROGRAM" good --out /dev/stdout; } > removed
+
 expect_exit 2 "$PROGRAM" absent
 expect_exit 2 "$PROGRAM" - < /dev/null
 expect_exit 2 "$PROGRAM" good --format pdf
