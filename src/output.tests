@@ -5,7 +5,7 @@ import ./findings { Gap }
 import ./form { Glyph, Ink, ListedField }
 import ./protocol { Layout }
 import ./session { Damage, Session }
-import ./terminal_model { Model, Shape, Step, quoted }
+import ./terminal_model { ClerkEntry, HostOrder, Model, Shape, Step, quoted }
 
 data JsonForm {
   number: Int,
@@ -102,6 +102,41 @@ test "every form matches the model's, and no format shows a secret" (
       for format in Format.all {
         expect not format.form(submitted, "-").chars.any(character => model.secrets.has(character))
       }
+    }
+  }
+}
+
+// The clerk's entries, and the host's answer to them.
+data Exchange { entries: List<ClerkEntry>, orders: FewOrders }
+type FewOrders = List<HostOrder> where it.size <= 3
+
+// The model never makes a character twice, so a value that equals an entry is that very entry.
+test "a value is credited to the clerk exactly when it's what the clerk entered" (
+  shape: Shape,
+  painting: List<HostOrder>,
+  exchanges: List<Exchange>,
+) {
+  var model = Model.new(shape)
+  model.take_step(:write(painting))
+  for exchange in exchanges {
+    model.take_step(:enter(exchange.entries))
+    model.take_step(:write(exchange.orders))
+  }
+
+  model.take_step(:enter([]))
+  var replay = Session.new(Layout { rows: shape.rows, columns: shape.columns })
+  forms = model.lines.filter_map(line => replay.read_line(line))
+  for field in forms.flat_map(submitted => submitted.fields) {
+    for source in forms {
+      was_entered =
+        field.displayed != "" and source.fields.any(earlier => earlier.entered == field.displayed)
+      has_some = source.fields.any(earlier => {
+        (earlier.entered else "").chars.any(character => field.displayed.chars.has(character))
+      })
+
+      entry = "the clerk's entry from form {source.number}"
+      expect field.remarks().has("showed {entry}") == was_entered
+      expect field.remarks().has("the host reworked {entry}") == (has_some and not was_entered)
     }
   }
 }
