@@ -24,6 +24,7 @@ None.
 14. The program reads only what its command line names, and what's below those folders. Below a PATH,
     no link is followed out of that PATH's folder.
 15. `--out` never replaces a file that has a session's header.
+16. A value is said to be the clerk's earlier entry only if it's exactly what the clerk entered.
 
 ## Other rules
 - The session format is this project's own. It has no checksum, so damage that leaves a valid session
@@ -50,6 +51,8 @@ None.
   and any notice of a write into a protected hidden field.
 - All of a returned value counts as the clerk's, even a part that the host had filled in. On later
   forms it's still the clerk's, until the host paints over it.
+- An entry that was too long is what its form lists as entered, so being cut doesn't make it reworked.
+  Nor does moving or changing the fields around it, so long as it's still one field's whole value.
 - Fields are listed by where they start. A blank protected field isn't listed, unless it's flagged
   or partly withheld.
 - A listed value keeps its spaces. Empty positions are dropped at its ends, and are spaces inside it.

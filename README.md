@@ -25,6 +25,12 @@ A protected field is `displayed`. An input field is `entered`, `cleared` if it w
 `kept` if it wasn't returned. Each value is listed in one piece, so a search finds it even where the
 screen splits it. The text pages double a quotation mark inside a value, so search for `""` there.
 
+If a field displays exactly one whole entry from an earlier form, with every character still the
+clerk's, it has the remark `showed the clerk's entry from form N`. If it displays any other text that the
+clerk had a part in, the remark is `the host reworked the clerk's entry from form N`. That's so if the entry
+was partly painted over, even with the same characters, or partly emptied or withheld, or was split, added
+to or joined to another. In the JSON, `carried_from` has those forms, and `is_reworked` says which remark.
+
 A form is flagged if its reply writes into a protected field, or has an *irregular* entry in an input
 field: one that's too long, isn't addressed to the field's start, or returns the field again. If the
 field is hidden, the flag is a line after the field list, with no position or text. In the JSON, those
@@ -199,6 +205,9 @@ A form:
   the same address.
 - Each listed field has the right position, size and displayed text, and says whether it wraps and
   whether some of it is withheld. If it still displays text that the clerk typed, it says on which forms.
+  It's then marked as reworked unless it has every character of one entry, in order, and no other.
+  That goes by a record on each character of its place in its entry, which is proved right when it's
+  typed, and which no write can forge. That such a value equals what the earlier form lists is only tested.
 - The picture has the screen's characters as the reply left them, each marked as the host's, as
   entered on this form or as entered on another. Hidden and withheld positions are blank.
 

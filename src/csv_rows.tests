@@ -252,7 +252,11 @@ JsonForm is json.Json
 fn expected_remarks(field: ListedField) -> Text {
   var text = ""
   if field.wraps { text.add("; wraps past the screen's end") }
-  for number in field.carried_from { text.add("; showed the clerk's entry from form {number}") }
+  for number in field.carried_from {
+    text.add(if field.is_reworked { "; the host reworked" } else { "; showed" })
+    text.add(" the clerk's entry from form {number}")
+  }
+
   if field.is_partly_withheld { text.add("; some of what it displayed is withheld") }
   for flag in field.flags {
     text.add("; FLAG: {quoted(flag.text)} at {flag.row},{flag.column}: {flag.kind.message}")

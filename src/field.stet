@@ -1,8 +1,11 @@
 // One field of a screen. No character of a hidden field is ever stored in one, so no later step can
 // reveal it.
-import ./protocol { Attribute, Position, ScreenSize }
+import ./protocol { Attribute, Position, ScreenSize, max_screen_size }
 
-pub type Author = host | clerk(form: Int)
+// A character of the clerk's keeps its offset in its entry and that entry's length, so that a later
+// form can tell whether the entry is still whole. Wider numbers would make every cell larger, and
+// a replay slower.
+pub type Author = host | clerk(form: Int, offset: u16, length: u16)
 
 // A withheld cell is, or was, part of a hidden field. Its empty cells are withheld too, so that the
 // length of a secret can't be told.
@@ -15,11 +18,13 @@ pub type Field {
   pub readonly attribute: Attribute,
   pub readonly cells: List<Cell>,
 }
+  claim @cells.size <= max_screen_size
   claim if @attribute.is_hidden {
     every cell in @cells { cell is :withheld }
   }
 
 pub fn Field.new(start: Position, attribute: Attribute, take cells: List<Cell>) -> Field {
+  require cells.size <= max_screen_size
   claim result.start == start and result.attribute == attribute
   claim result.cells.size == cells.size
   claim if not attribute.is_hidden { result.cells == cells }

@@ -22,6 +22,7 @@ pub data ListedField {
   status: Status,
   displayed: Text,           // what the field held before the clerk's turn
   carried_from: List<Int>,   // the earlier forms on which the clerk typed some of `displayed`
+  is_reworked: Bool,         // the clerk typed some of `displayed`, but it isn't one whole entry
   is_partly_withheld: Bool,  // some of `displayed` was once hidden, and is left out
   entered: Text?,
   submitted: Text,
@@ -64,6 +65,22 @@ pub spec fn reads_as(text: Str, cells: [Cell]) -> Bool {
   }
 }
 
+// The cells have every character of one entry, in order, and no other character.
+pub spec fn has_just_one_entry(cells: [Cell]) -> Bool {
+  start = cells.find_where(cell => cell is :character(_, _)) else return false
+  :character(_, :clerk(form, _, length)) = cells[start] else return false
+  start + length <= cells.size and every at in start..cells.size {
+    if at < start + length {
+      cells[at] is :character(_, :clerk(number, offset, size))
+        and number == form
+        and offset == at - start
+        and size == length
+    } else {
+      cells[at] is not :character(_, _)
+    }
+  }
+}
+
 pub spec fn is_place(layout: Layout, row: Int, column: Int, at: Int) -> Bool {
   1 <= column <= layout.columns and (row - 1) * layout.columns + column - 1 == at
 }
@@ -76,11 +93,14 @@ pub spec fn describes(listed: ListedField, field: Field, layout: Layout) -> Bool
     and reads_as(listed.displayed, field.cells)
     and listed.is_partly_withheld == field.cells.any(cell => cell is :withheld)
     and (every cell in field.cells {
-      if cell is :character(_, :clerk(number)) { listed.carried_from.has(number) }
+      if cell is :character(_, :clerk(number, _, _)) { listed.carried_from.has(number) }
     })
-    and every number in listed.carried_from {
-      any cell in field.cells { cell is :character(_, :clerk(author)) and author == number }
-    }
+    and (every number in listed.carried_from {
+      any cell in field.cells {
+        cell is :character(_, :clerk(author, _, _)) and author == number
+      }
+    })
+    and listed.is_reworked == (listed.carried_from.size > 0 and not has_just_one_entry(field.cells))
 }
 
 pub spec fn lists(listed: ListedField, changed: Outcome, layout: Layout) -> Bool {
@@ -121,7 +141,7 @@ pub spec fn has_contents(field: Field) -> Bool {
 // The glyph has the cell's character, in its author's ink.
 pub spec fn depicts(glyph: Glyph, slot: buffer.Slot, number: Int) -> Bool {
   match slot {
-    :cell(:character(character, :clerk(author))) => {
+    :cell(:character(character, :clerk(author, _, _))) => {
       glyph.character == character
         and glyph.ink == if author == number { Ink.entered } else { Ink.carried }
     }
@@ -243,7 +263,8 @@ fn ListedField.is_filler(self) -> Bool {
 pub fn ListedField.remarks(self) -> List<Text> {
   var remarks = List<Text>()
   if @wraps { remarks.push("wraps past the screen's end") }
-  for form in @carried_from { remarks.push("showed the clerk's entry from form {form}") }
+  verb = if @is_reworked { "the host reworked" } else { "showed" }
+  for form in @carried_from { remarks.push("{verb} the clerk's entry from form {form}") }
 
   if @is_partly_withheld { remarks.push("some of what it displayed is withheld") }
   remarks
@@ -254,6 +275,7 @@ fn list_field(layout: Layout, changed: Outcome, previous: Field) -> ListedField 
   claim result.is_filler() != must_be_listed(changed)
 
   field = changed.before
+  carried_from = Set.of(field.cells.filter_map(typed_on)).keys().sorted()
   ListedField {
     row: layout.row(field.start),
     column: layout.column(field.start),
@@ -262,7 +284,8 @@ fn list_field(layout: Layout, changed: Outcome, previous: Field) -> ListedField 
     label: label_of(layout, field, previous),
     status: status_of(changed),
     displayed: contents(field.cells),
-    carried_from: Set.of(field.cells.filter_map(typed_on)).keys().sorted(),
+    carried_from,
+    is_reworked: not carried_from.is_empty() and not is_whole_entry(field.cells),
     is_partly_withheld: field.cells.has(:withheld),
     entered: changed.entered.map(text_of),
     submitted: contents(changed.after.cells),
@@ -293,23 +316,41 @@ fn label_of(layout: Layout, field: Field, previous: Field) -> Text? {
 }
 
 fn typed_on(cell: Cell) -> Int? {
-  if cell is :character(_, :clerk(form)) { form } else { none }
+  if cell is :character(_, :clerk(form, _, _)) { form } else { none }
 }
 
 fn character_of(cell: Cell) -> Char {
   if cell is :character(character, _) { character } else { ' ' }
 }
 
-// Leaves out the unused cells at either end. Those between characters become spaces.
+// Leaves out the unused cells at either end.
+fn trimmed(cells: [Cell]) -> [Cell] {
+  first = cells.find_where(cell => cell is :character(_, _)) else return []
+  last = cells.find_last_where(cell => cell is :character(_, _)) else panic("one was just found")
+  cells[first..last + 1]
+}
+
+fn is_whole_entry(cells: [Cell]) -> Bool {
+  claim result == has_just_one_entry(cells)
+
+  value = trimmed(cells)
+  [:character(_, :clerk(form, _, _)), ..] = value else return false
+  for offset, cell in value {
+    :character(_, :clerk(number, place, length)) = cell else return false
+    if number != form or place != offset or length != value.size { return false }
+  }
+
+  true
+}
+
+// The unused cells between characters become spaces.
 fn contents(cells: [Cell]) -> Text {
   claim reads_as(result, cells)
   claim result.is_blank() == every cell in cells {
     if cell is :character(character, _) { is_blank_char(Int(character)) }
   }
 
-  first = cells.find_where(cell => cell is :character(_, _)) else return ""
-  last = cells.find_last_where(cell => cell is :character(_, _)) else panic("one was just found")
-  text_of(cells[first..last + 1].map(character_of))
+  text_of(trimmed(cells).map(character_of))
 }
 
 pub fn glyph_text(glyphs: [Glyph]) -> Text { text_of(glyphs.map(glyph => glyph.character)) }

@@ -152,11 +152,11 @@ test "the JSON tells an unreturned field from a cleared one, and says if it's in
       + `"wrote_unlisted_field":false,"has_unlisted_irregularity":false,`
       + `"screen":[" a   c"],"fields":[`
       + `{"row":1,"column":2,"size":1,"wraps":false,"label":null,"status":"kept","displayed":"a",`
-      + `"carried_from":[],"is_partly_withheld":false,"entered":null,"submitted":"a","flags":[]},`
+      + `"carried_from":[],"is_reworked":false,"is_partly_withheld":false,"entered":null,"submitted":"a","flags":[]},`
       + `{"row":1,"column":4,"size":1,"wraps":false,"label":null,"status":"cleared","displayed":"b",`
-      + `"carried_from":[],"is_partly_withheld":false,"entered":"","submitted":"","flags":[]},`
+      + `"carried_from":[],"is_reworked":false,"is_partly_withheld":false,"entered":"","submitted":"","flags":[]},`
       + `{"row":1,"column":6,"size":1,"wraps":false,"label":null,"status":"displayed","displayed":"c",`
-      + `"carried_from":[],"is_partly_withheld":false,"entered":null,"submitted":"c",`
+      + `"carried_from":[],"is_reworked":false,"is_partly_withheld":false,"entered":null,"submitted":"c",`
       + `"flags":[{"kind":"protected_write","row":1,"column":6,"text":"d"}]}]}`,
     `{"type":"end","forms":1,"flagged":1,"is_complete":false,`
       + `"damage":"line 8: the file ends before `
@@ -506,5 +506,31 @@ test "an amount that the host partly painted over isn't credited to the clerk" w
     html = run_command("- -f html", input: capped).stdout
     expect html.count("<p>showed the clerk&#39;s entry from form 1</p>") == 1
     expect html.count("<p>the host reworked the clerk&#39;s entry from form 1</p>") == 2
+  })
+}
+
+test "the JSON says that a value is reworked, even if only the clerk's spaces are left"
+    with scenarios {
+  input = """
+    session 1 10
+    host erase
+      field input
+    end
+    reply ENTER
+      at 1 2 "JONES   "
+    end
+    host write
+      at 1 2 "SMITH"
+    end
+    reply ENTER
+    end
+    end session
+    """
+  with_tool(() => {
+    lines = run_command("- -f json", input: input).stdout.lines()
+    expect lines[1].contains(`"displayed":"","carried_from":[],"is_reworked":false,"is_partly`)
+    expect lines[2].contains(
+      `"displayed":"SMITH   ","carried_from":[1],"is_reworked":true,"is_partly`
+    )
   })
 }

@@ -37,7 +37,11 @@ fn irregularity(field: Field, entry: Entry, is_accepted: Bool) -> Irregularity? 
 
 fn typed_over(field: Field, text: [Char], form: Int) -> Field {
   cells = List.filled_by(field.cells.size, offset => {
-    if offset < text.size { Cell.character(text[offset], :clerk(form)) } else { Cell.empty }
+    if offset < text.size {
+      Cell.character(text[offset], :clerk(form, u16(offset), u16(text.size)))
+    } else {
+      Cell.empty
+    }
   })
 
   Field.new(field.start, field.attribute, cells)
@@ -67,9 +71,11 @@ pub spec fn has_irregular_entry(field: Field, entries: [Entry], size: ScreenSize
 pub spec fn holds_only(field: Field, text: [Char], form: Int) -> Bool {
   every offset in 0..field.cells.size {
     if offset < text.size {
-      field.cells[offset] is :character(character, :clerk(author))
+      field.cells[offset] is :character(character, :clerk(author, place, length))
         and character == text[offset]
         and author == form
+        and place == offset
+        and length == min(text.size, field.cells.size)
     } else {
       field.cells[offset] is :empty
     }

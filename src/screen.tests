@@ -113,7 +113,7 @@ test "what the clerk typed outlasts later writes and replies, and stays the cler
   screen.update([:move_to(6), text("!")])
   kept = screen.submit([], 2).outcomes[1]
   expect kept.entered is none
-  expect kept.after.cells == [:character('c', :clerk(1)), :character('!', :host)]
+  expect kept.after.cells == [:character('c', :clerk(1, 0, 2)), :character('!', :host)]
 }
 
 test "an irregular entry is flagged" {

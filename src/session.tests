@@ -36,6 +36,7 @@ test "a form tells what was displayed from what was entered" {
     status: :entered,
     displayed: "",
     carried_from: [],
+    is_reworked: false,
     is_partly_withheld: false,
     entered: "rent due",
     submitted: "rent due",
@@ -54,6 +55,22 @@ test "an entry is carried to later forms as the clerk's, until it's cleared" {
       .map(page => page.fields[1])
       .map(to => (to.status, to.displayed, to.submitted, to.carried_from))
     == [(:entered, "Bo", "Al", []), (:kept, "Al", "Al", [1]), (:cleared, "Al", "", [1])]
+}
+
+test "an entry is reworked by any change to it, even one that leaves the same characters" {
+  (orders, displayed, is_reworked) = each(
+    (`at 1 2 "a"`, "abab", true),
+    (`at 1 6 " "`, "abab ", true),
+    (`at 1 4 repeat "" until 1 6`, "ab", true),
+    (`at 1 5 field input hidden`, "aba", true),
+    (`at 1 1 field protected`, "abab", false),
+    (`at 1 1 repeat "" until 1 2`, "abab", false),
+    ("at 1 7 field input hidden\nend\nhost write\nat 1 7 repeat \"\" until 1 8", "abab", false),
+  )
+
+  entering = "host erase\nfield input\nend\nreply ENTER\nat 1 2 \"abab\"\nend\n"
+  shown = forms("{entering}host write\n{orders}\nend\nreply PF1\nend")[1].fields[0]
+  expect (shown.displayed, shown.carried_from, shown.is_reworked) == (displayed, [1], is_reworked)
 }
 
 test "a blank protected field is listed if it's flagged" {

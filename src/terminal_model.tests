@@ -322,6 +322,10 @@ fn Model.listed(self, at: Int, before: Model, turn: Turn) -> ListedField {
     carried_from: @forms
       .map(earlier => earlier.number)
       .filter(number => held.any(spot => not spot.is_secret and spot.typed_on == number)),
+    is_reworked: held.any(spot => not spot.is_secret and spot.typed_on is not none)
+      and not @forms.any(
+        earlier => earlier.fields.any(field => field.entered == before.text(cells))
+      ),
     is_partly_withheld: held.any(spot => spot.is_secret),
     entered: turn.entered,
     submitted: @text(cells),
