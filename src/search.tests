@@ -1,6 +1,7 @@
 // These tests run searches through the real main, on a simulated machine.
 import file_details
 import json
+import system
 import server/scenarios {
   CommandResult, check_all_or_nothing, main_host, read_file, run_command, write_file,
 }
@@ -578,4 +579,48 @@ test "no search tells apart sessions that differ only in hidden text" (
       }
     }
   )
+}
+
+fn till(number: Int) -> Text {
+  "session 1 20 \"Till {number}\"\nhost erase\nfield protected \"Amount\" field input\nend\n"
+    + "reply ENTER\nat 1 9 \"{number}0.00\"\nend\nend session\n"
+}
+
+fn make_link(target: Str, at: Str) {
+  main_host()
+    .run_function(
+      () => file_details.make_symlink(system.any_path(target), system.any_path(at)) catch e {
+        panic("{e}")
+      }
+    )
+}
+
+test "the ending .session counts in any case" with scenarios {
+  with_archive(() => {
+    for index, name in ["T.SESSION", "a.session", "old/c.Session", "d.sessions"] {
+      write_file("archive/{name}", till(index + 1))
+    }
+
+    expect run_command("search archive --entered .00").exit_code == 0
+    expect outline("archive --entered .00") == [
+      `Session "archive/T.SESSION" "Till 1"`,
+      `Session "archive/a.session" "Till 2"`,
+      `Session "archive/old/c.Session" "Till 3"`,
+      "End of search: files 3, forms 3, matches 3.",
+    ]
+  })
+}
+
+test "a linked folder outside the PATH is a gap" with scenarios {
+  with_archive(() => {
+    write_file("archive/a.session", till(1))
+    write_file("1998/b.session", till(2))
+    make_link("../1998", "archive/1998")
+    expect run_command("search archive").exit_code == 3
+    expect outline("archive") == [
+      `Session "archive/a.session" "Till 1"`,
+      `NOT FULLY SEARCHED "archive/1998": can't be read`,
+      "INCOMPLETE search: files 2, forms 1, matches 1.",
+    ]
+  })
 }
