@@ -624,3 +624,61 @@ test "a linked folder outside the PATH is a gap" with scenarios {
     ]
   })
 }
+
+type Fate = searched | gap | skipped
+
+// What a name in tree/sub can be, and what becomes of it if it does or doesn't end in .session.
+table Thing      | link: Str?         | if_named: Fate | otherwise: Fate {
+  file           | none               | :searched      | :skipped
+  file_inside    | "../inner/notes"   | :searched      | :skipped
+  folder_inside  | "../inner"         | :skipped       | :skipped
+  whole_folder   | ".."               | :skipped       | :skipped
+  file_outside   | "../../menu"       | :gap           | :gap
+  folder_outside | "../../in"         | :gap           | :gap
+  absolute       | "/here/in"         | :gap           | :gap
+  folder_above   | "../.."            | :gap           | :gap
+  broken         | "absent"           | :gap           | :gap
+  through_file   | "../inner/notes/x" | :gap           | :gap
+  endless        | "NAME"             | :gap           | :gap
+}
+
+test "a search passes over nothing below a folder that may lead to another session" with scenarios {
+  thing = each(Thing.all)
+  (name, is_named) = each(
+    ("a.session", true),
+    ("a.SESSION", true),
+    (".sEsSiOn", true),
+    ("1998", false),
+    ("a.session.bak", false),
+    ("a.seſſion", false),
+  )
+  with_archive(() => {
+    path = "tree/sub/{name}"
+    for other in ["tree/inner/notes", "tree/sub/z.session"] { write_file(other, menu) }
+    if thing.link is some(target) {
+      make_link(target.replace("NAME", name), path)
+    } else {
+      write_file(path, menu)
+    }
+
+    other = `Session "tree/sub/z.session"`
+    (code, expected): (Int, List<Text>) = match if is_named {
+      thing.if_named
+    } else {
+      thing.otherwise
+    } {
+      :searched => (0, ["Session \"{path}\"", other, "End of search: files 2, forms 2, matches 2."])
+      :skipped => (0, [other, "End of search: files 1, forms 1, matches 1."])
+      :gap => (
+        3,
+        [
+          other,
+          "NOT FULLY SEARCHED \"{path}\": can't be read",
+          "INCOMPLETE search: files 2, forms 1, matches 1.",
+        ],
+      )
+    }
+
+    expect outline("tree") == expected and run_command("search tree").exit_code == code
+  })
+}
