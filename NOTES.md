@@ -76,11 +76,11 @@ Searching:
 - Two paths reach the same file if they lead to it by any spelling, symbolic link or hard link. A copy
   is another file. A folder that can't be read is likewise one gap, however often it's reached.
 - A PATH that's a link to a folder is followed. Below a folder, only a link to a file inside that PATH
-  is. A link that leads out is a file of its own that `can't be read`, if its name ends in `.session`. That's
-  so even if it leads to a folder, or another PATH reaches its target.
+  is. A link that leads out, is broken or loops is a file of its own that `can't be read`, whatever its name.
+  That's so even if it leads to a folder, comes back in by way of `..`, or another PATH reaches its target.
 - A path is shown as its PATH was typed, then a `/` unless that ends with one, and the names below it.
-- Below a folder, a broken link, a pipe or a device whose name ends in `.session` is a file that `can't
-  be read`. A pipe that's given as a PATH is read. A PATH that's a broken link doesn't exist.
+- Below a folder, a pipe or a device whose name ends in `.session` is a file that `can't be read`.
+  A pipe that's given as a PATH is read. A PATH that's a broken link doesn't exist.
 - A folder that can't be listed is a gap, in the place of its own path, and isn't counted as a file. So
   is one with a name that can't be looked up, though the rest of it is searched.
 - A file is `not a session` if it has no valid header, as when it's empty. If a read fails partway, the

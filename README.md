@@ -66,14 +66,14 @@ shell's own `>` and `>>` aren't checked either.
     out/recover-forms search examples --text 114-20931 --from 1998-03-01 --to 1998-03-31
 
 A PATH is a session file of any name, or a folder. A folder stands for every file below it whose name
-ends in `.session`, in byte order of their paths. PATHs go in the order given, and a file that's reached
-twice is searched once, under its first path. To recover a session that's named `search`, write `./search`.
+ends in `.session`, in any case of A to Z, and in byte order of their paths. PATHs go in the order given,
+and a file that's reached twice is searched once, under its first path. To recover a session that's named
+`search`, write `./search`.
 
 The program may read only what its command line names, and what's below those folders. Below a PATH, a
-link is followed only to a file inside that same PATH. One that leads out, or can't be shown to stay
-inside, is a file that `can't be read` if its name ends in `.session`. To search its target, give that as
-a PATH. Stet's runtime also reports the first such link on standard error, with advice for programmers
-that you can ignore.
+link is followed only to a file inside that same PATH. One that leads out, or can't be followed, is a
+file that `can't be read`, whatever its name. To search its target, give that as a PATH. Stet's runtime
+also reports the first such link on standard error, with advice for programmers that you can ignore.
 
 | A form has to meet all that are given | It does if |
 |-|-|

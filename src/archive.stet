@@ -1,6 +1,7 @@
 // Works out which files a search's PATHs stand for.
 import io
 import system
+import ./session_file
 
 // A pipe or a device that's given as a PATH counts as a file.
 pub type Kind = file | unreadable_file | unreadable_folder
@@ -73,10 +74,15 @@ fn entry_items(root: Path, below: Str, name: Str) -> List<Item> {
     return items_below(root, "{below}/", name, path, identity_of(entry))
   }
 
-  if not name.ends_with(".session") { return [] }
+  // A link that can't be followed stands for itself. It may hide sessions, whatever its name.
+  target = if entry.kind is :link {
+    (io.stat(path) catch _ { none }) else entry
+  } else {
+    entry
+  }
 
-  // A link that can't be followed stands for itself.
-  target = (io.stat(path) catch _ { none }) else entry
+  if target.kind is not :link and not session_file.is_session_name(name) { return [] }
+
   identity = identity_of(target)
   match target.kind {
     :folder => []

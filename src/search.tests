@@ -217,7 +217,7 @@ test "a folder stands for its .session files, in byte order of their whole paths
   ]
   folder = each("tree", "tree/")
   with_archive(() => {
-    for name in names.reversed() + ["a/session", "b.SESSION", "c.session.bak"] {
+    for name in names.reversed() + ["a/session", "b.SESSIONS", "c.session.bak"] {
       write_file("tree/{name}", menu)
     }
 
@@ -250,22 +250,16 @@ test "a link that leads out of its PATH is a gap, and another PATH can reach its
     with scenarios {
   with_archive(() => {
     for name in ["tree/inside", "tree/sub/a.session"] { write_file(name, menu) }
-    main_host()
-      .run_function(
-        () => {
-          file_details.make_symlink("../inside", "tree/sub/b.session")
-          file_details.make_symlink("../../menu", "tree/sub/c.session")
-          file_details.make_symlink("../in", "tree/unnamed")
-        } catch e {
-          panic("{e}")
-        }
-      )
+    make_link("../inside", "tree/sub/b.session")
+    make_link("../../menu", "tree/sub/c.session")
+    make_link("../in", "tree/unnamed")
     expect outline("tree menu") == [
       `Session "tree/sub/a.session"`,
       `Session "tree/sub/b.session"`,
       `Session "menu"`,
       `NOT FULLY SEARCHED "tree/sub/c.session": can't be read`,
-      "INCOMPLETE search: files 4, forms 3, matches 3.",
+      `NOT FULLY SEARCHED "tree/unnamed": can't be read`,
+      "INCOMPLETE search: files 5, forms 3, matches 3.",
     ]
   })
 }

@@ -53,9 +53,10 @@ expect_exit 3 tree
 expect_outline <<'END'
 Session "tree/sub/up.session"
 NOT FULLY SEARCHED "tree/absolute.session": can't be read
+NOT FULLY SEARCHED "tree/door": can't be read
 NOT FULLY SEARCHED "tree/indirect.session": can't be read
 NOT FULLY SEARCHED "tree/relative.session": can't be read
-INCOMPLETE search: files 4, forms 1, matches 1.
+INCOMPLETE search: files 5, forms 1, matches 1.
 END
 
 # Another PATH can reach the target, but that doesn't let the link lead there.
