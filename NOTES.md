@@ -25,6 +25,7 @@ None.
     no link is followed out of that PATH's folder.
 15. `--out` never replaces a file that has a session's header.
 16. A value is said to be the clerk's earlier entry only if it's exactly what the clerk entered.
+17. Every form comes from one version of its file, within the limit that README.md gives.
 
 ## Other rules
 - The session format is this project's own. It has no checksum, so damage that leaves a valid session
@@ -62,6 +63,8 @@ None.
 - Times are shown in UTC.
 - Reading stops at the first damaged line, since it's then unknown which fields are hidden. The
   record that has that line is dropped. A message gives the line's number, and never its text.
+- A file is being read from when it's opened until its last form has been passed on to the output. A
+  change in that time is a failed read even if the session is also damaged.
 - `--out` may make a new file whose name ends in `.session`. If it names a link, the names of the link
   and of its target both count. Text pages whose title is itself a valid header count as a session.
 - A descriptor such as `--out /dev/stdout` is refused only if its file is a session or is being read.

@@ -54,6 +54,16 @@ two are the form's `wrote_unlisted_field` and `has_unlisted_irregularity`.
 Except in CSV, an output's last line counts its forms, and says whether the session was complete. If
 that line is missing, the run was cut short, as by a failed read.
 
+If a session file's size or modification time changes while it's being read, that's a failed read, even
+if it's redirected to standard input. Earlier forms may have been printed, but none with anything that
+was read after the change. Renaming or removing the file does no harm. **These changes can't be noticed:**
+- One that leaves both the size and the time as they were. That can happen if the time is put back or
+  copied, as by `touch -r` or `cp -p`, if the change comes within a tick of the disk's clock after the one
+  before (a few milliseconds, or 2 s on FAT), or if it's made through a memory mapping.
+- One that the system hasn't yet reported, as on a network disk, or a single write that was already under
+  way when the file was opened.
+- Any change to a file that arrives through a pipe, as in `cat a.session | recover-forms -`.
+
 Whether recovering or searching, `--out` refuses to replace a file that has a session's header, has a
 name ending in `.session` in any case, can't be read, or is one that the command reads. It looks before
 it writes, and again just before it replaces the file. Any other file is replaced without a warning.
@@ -87,7 +97,8 @@ isn't doubled. Hidden and withheld text is never found.
 
 Matching forms come whole, in order and with their own numbers, under `Session "PATH" "TITLE"`. A path
 has `?` for each control character or invalid byte. Damage, a file that isn't a session, or a file or
-folder that can't be read is a *gap*. The search goes on, and lists the gaps after the matches:
+folder that can't be read is a *gap*. So is a file that changes while it's read. The search goes on, and
+lists the gaps after the matches:
 
     NOT FULLY SEARCHED "in/b.session": not a session
     INCOMPLETE search: files 3, forms 3, matches 2.
@@ -180,9 +191,6 @@ A secret, or something of its length, can still reach the output in these ways:
 The rules below are proved for every screen, write and reply. Reading those from a session file is only
 tested, and so is writing the forms out, apart from the CSV's quoting.
 
-The proofs go by what was read, so don't change a session during a run. If it's overwritten or added
-to, that may go unnoticed.
-
 The screen:
 - Each position belongs to exactly one field. A field has everything from its start to the next
   field, even past the screen's end.
@@ -220,6 +228,8 @@ A whole session:
   where the fields and the visible text are.
 - No line is replayed after one is found to be damaged. A session counts as complete only if none was,
   and the check for its last line passed.
+- A session isn't reported as complete, or as damaged, unless a check for changes to its file passed
+  after its last line was read. What that check notices is only tested.
 - Splitting a line into words and quoted text always ends, whatever bytes it has.
 
 A search, from the list of files that was found for it:
@@ -237,6 +247,7 @@ A CSV row, below the column names:
 Only tested:
 - Reading session files, which includes each reply's time, noticing damage or a missing last line, and
   that messages never quote a line.
+- That no form has anything that was read after its file changed.
 - That each write and reply that's read is replayed, and that each form is written out.
 - Labels, how keys and times are spelled, the order of a form's lists, and the shading of input fields.
 - Turning forms into text, HTML and JSON, choosing the exit code, and that `--out` is replaced whole or
@@ -254,7 +265,7 @@ raise the same flags, and have to give the same output, messages and exit code i
 have to flag the same forms with no field hidden. Their CSV is read back by a CSV library, and compared
 with their JSON. Searches of generated archives have to give what recovering each session and filtering
 its forms would, and the same results whatever is hidden. Others are run with each disk call failing in
-turn. That a search's memory doesn't grow with its forms or matches was only measured by hand, on 20,000
+turn, or with a session changed before each. That a search's memory doesn't grow with its forms or matches was only measured by hand, on 20,000
 files with up to 200,000 forms in all.
 
 Positions and arithmetic that aren't proved to be in range are checked at run time. The proofs are

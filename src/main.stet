@@ -47,9 +47,9 @@ fn write_forms(
 }
 
 // Refuses a session that the output would replace, even if it's redirected to standard input.
-fn open_session(source: Path?, target: Path?) -> io.Reader {
+fn open_session(source: Path?, target: Path?) -> Lines {
   opened: io.File? = if source is some(path) { io.open(path) } else { io.open_stdin() }
-  file = take opened else return io.stdin()
+  file = take opened else return Lines.new(none)
   if target is some(path) {
     found = io.stat(path) catch _ { fail Protected.unreadable }
     if found is some(existing) and existing.is_same_file(file.stat()) {
@@ -57,12 +57,12 @@ fn open_session(source: Path?, target: Path?) -> io.Reader {
     }
   }
 
-  (take file).into_reader()
+  Lines.new(file)
 }
 
 fn recover(source: cli.FileOrDash, format: Format, target: Path?) -> u8 {
   // The header comes first, so that naming the wrong file leaves the output untouched.
-  var lines = Lines.new(open_session(source.path(), target))
+  var lines = open_session(source.path(), target)
   header = session_file.read_header(edit lines) catch Problem(problem) {
     return io.report(
       2,

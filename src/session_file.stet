@@ -1,5 +1,6 @@
 // Reads a session's forms from a file or a stream.
 import io
+import system
 import ./form { Form }
 import ./parser
 import ./problem { Problem }
@@ -9,18 +10,50 @@ import ./session { Damage, Ending, Session }
 // A failed read has its own type, so that catching it can't swallow a failed write of the output.
 pub data ReadFailure { cause: io.Error }
 
-// Counts lines, so that damage can be located without quoting it.
-pub type Lines { reader: io.Reader, pub readonly number: Int = 0 }
+// Renaming or removing a file changes neither of these.
+data Version { size: Int, modified: system.FileTime }
 
-pub fn Lines.new(take reader: io.Reader) -> Lines { Lines { reader } }
+// Gives the lines of one version of a file, and counts them, so that damage can be located without
+// quoting it.
+pub type Lines { file: io.File?, opened: Version?, reader: io.Reader, pub readonly number: Int = 0 }
+
+// With no file, this reads standard input.
+pub fn Lines.new(take file: io.File?) -> Lines {
+  // This comes first, since a reader stops at the size that the file had when it was made.
+  opened = version_of(file)
+  reader = if file is some(open) { open.reader() } else { io.stdin() }
+  Lines { file, opened, reader }
+}
 
 pub fn Lines.open(path: Path) -> Lines {
-  Lines.new(io.reader(path) catch cause { fail ReadFailure { cause } })
+  Lines.new(io.open(path)) catch cause { fail ReadFailure { cause } }
 }
+
+// A pipe has no version. Standard input may be a file even though `io.open_stdin` doesn't give it,
+// as when it's open for writing too, or has been partly read.
+fn version_of(file: io.File?) -> Version? {
+  stat = if file is some(open) { open.stat() } else { try io.stat("/dev/stdin") }
+  if stat.kind is :file { Version { size: stat.size, modified: stat.modified } } else { none }
+}
+
+fn Lines.check_unchanged(self) {
+  if @opened is none { return }
+  current = version_of(@file) catch cause { fail ReadFailure { cause } }
+  if current != @opened {
+    fail ReadFailure { cause: io.Error { path: @reader.name, reason: :changed } }
+  }
+}
+
+fn Lines.bytes_read(self) -> Int { @reader.position() + @reader.buffered().size }
 
 fn Lines.next(edit self) -> List<u8>? {
   @number += 1
-  @reader.read_line() catch cause { fail ReadFailure { cause } }
+  earlier = @bytes_read()
+  line = @reader.read_line() catch cause { fail ReadFailure { cause } }
+
+  // Most lines come from the buffer, which was checked when it was filled.
+  if @bytes_read() > earlier { @check_unchanged() }
+  line
 }
 
 pub fn read_header(edit lines: Lines) -> Header {
@@ -45,6 +78,11 @@ pub fn read_forms(edit lines: Lines, header: Header, handle: fn(Form) fails io.E
   // Nor is it called complete unless the file was read to its end.
   claim if succeeds and result.damage is none { last Lines.next returned none }
 
+  // There's no ending at all unless the file was found unchanged after its last read.
+  claim if succeeds {
+    after Lines.next(_) returned _ { Lines.check_unchanged returned _ }
+  }
+
   var replay = Session.new(header.layout), damage: Damage? = none
   {
     while lines.next() is some(line) {
@@ -56,5 +94,6 @@ pub fn read_forms(edit lines: Lines, header: Header, handle: fn(Form) fails io.E
     damage = Damage { line: lines.number, problem }
   }
 
+  lines.check_unchanged()
   Ending { forms: replay.form_count, flagged: replay.flagged_count, damage }
 }
