@@ -676,3 +676,57 @@ test "a search passes over nothing below a folder that may lead to another sessi
     expect outline("tree") == expected and run_command("search tree").exit_code == code
   })
 }
+
+test "--text finds an entry that's addressed to a visible field's order" with scenarios {
+  early = """
+    session 2 24
+    host erase
+      field protected "Limit 5000"
+      at 2 1 field protected "To" field input
+      at 2 15 field input hidden
+    end
+    reply ENTER
+      at 1 1 " Limit 9000"
+      at 2 4 "207-55810"
+    end
+    reply ENTER
+      at 2 4 "207-55810/AB4921"
+      at 2 15 "7733"
+    end
+    end session
+    """
+  with_archive(() => {
+    write_file("early.session", early)
+    result = run_command("search early.session --text 207-55810")
+    expect result.exit_code == 1
+    expect result.stdout == """
+      {opening}
+      Session "early.session"
+
+      Form 1, sent with ENTER - FLAGGED
+          +------------------------+
+        1 | Limit 5000             |
+        2 | To                     |
+          +------------------------+
+        1,2    displayed "Limit 5000"
+               FLAG: " Limit 9000" at 1,1: the reply wrote into this protected field, which was left as it was
+        2,2    displayed "To"
+        2,5    kept      To ""
+               FLAG: "207-55810" at 2,4: the reply wrote somewhere other than the field's start, which wasn't applied
+
+      Form 2, sent with ENTER - FLAGGED
+          +------------------------+
+        1 | Limit 5000             |
+        2 | To                     |
+          +------------------------+
+        1,2    displayed "Limit 5000"
+        2,2    displayed "To"
+        2,5    kept      To ""
+               FLAG: "207-55810/A" at 2,4: the reply wrote somewhere other than the field's start, which wasn't applied
+        FLAG: the reply had an irregular entry in a field that can't be shown
+
+      End of search: files 1, forms 2, matches 2.
+
+      """
+  })
+}
