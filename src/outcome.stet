@@ -1,6 +1,7 @@
 // What a reply does to one visible field, and whether its entries are irregular in any field.
 part proofs/outcome
 
+import ./buffer
 import ./field { Cell, Field }
 import ./protocol { Entry, Position, ScreenSize }
 
@@ -153,11 +154,31 @@ spec fn are_flags_for(
     and every number, flag in flags { is_flag_for(flag, field, entries, size, indexes[number]) }
 }
 
+// The flag quotes the entry from its first character. It never goes outside the field, and stops
+// short of the entry's end only at the field's last position.
+spec fn quotes(flag: Flag, entry: Entry, field: Field, size: ScreenSize) -> Bool {
+  count = flag.text.size
+  flag.at == entry.at
+    and flag.text.is_prefix_of(entry.text)
+    and count <= size
+    and (every offset in 0..count { field.covers((entry.at + offset) % size, size) })
+    and if count < entry.text.size {
+      count > 0 and (entry.at + count) % size == (field.start + field.cells.size) % size
+    }
+}
+
 // `entries` is the whole reply, in the order it was sent.
 pub fn of(field: Field, entries: [Entry], screen_size: ScreenSize, form: Int) -> Outcome {
   proved require not field.attribute.is_hidden
   claim result.before == field and follows_rules(result, entries, screen_size, form)
   claim are_flags_for(result.flags, field, entries, screen_size, entries.size)
+
+  // No flag loses text that lies in its field, or shows any that might be another field's.
+  claim if buffer.fits(field, screen_size) {
+    every flag in result.flags {
+      any entry in entries { quotes(flag, entry, field, screen_size) }
+    }
+  }
 
   accepted = find_accepted(field, entries)
   prove every index, entry in entries {
