@@ -174,7 +174,8 @@ A reply's key is ENTER or PF1 to PF24, or else PA1 to PA3 or CLEAR, which return
 
 A secret, or something of its length, can still reach the output in these ways:
 - **It's sent to a visible field.** A misaddressed PIN is listed as that field's value, or quoted in a
-  flag, as far as it lies in the field.
+  flag, as far as it lies in the field. That includes one that's sent just past a hidden field's end,
+  where a visible field's `field` order is.
 - **Its field is uncovered and then returned.** All that the terminal returns is shown, even an old secret.
 - **One write both hides and uncovers it,** as when the host's text is too long for its hidden field and
   the next field starts in the middle of it.
@@ -208,7 +209,7 @@ A form:
   when the reply addresses it.
 - A form is flagged exactly when its reply addresses a protected field, or has an irregular entry in an
   input field, hidden or not. Each flag in a visible field says what was wrong and where, and has as much
-  of the entry's text as lies in that field.
+  of the entry's text as lies in that field, which includes the position of its `field` order.
 - If a form isn't flagged, each entry of its reply lies wholly inside an input field, and no two have
   the same address.
 - Each listed field has the right position, size and displayed text, and says whether it wraps and

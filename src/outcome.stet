@@ -20,8 +20,11 @@ pub data Flag { kind: Irregularity, at: Position, text: List<Char> }
 // `entered` is none if the field wasn't returned, and empty if it was cleared.
 pub data Outcome { before: Field, after: Field, entered: List<Char>?, flags: List<Flag> }
 
+// The entry is addressed to one of the field's cells, or else to its attribute, just before them.
 fn text_inside(field: Field, entry: Entry, screen_size: ScreenSize) -> [Char] {
-  entry.text.first_items(max(field.cells.size - field.offset_of(entry.at, screen_size), 0))
+  offset = field.offset_of(entry.at, screen_size)
+  room = if offset < field.cells.size { field.cells.size - offset } else { field.cells.size + 1 }
+  entry.text.first_items(room)
 }
 
 // Returns the index of the entry whose text the field takes.
@@ -132,7 +135,8 @@ spec fn is_flag_for(
   entry = entries.get(index) else return false
   is_input = not field.attribute.is_protected
   is_at_start = field.cells.size > 0 and entry.at == field.start
-  room = max(field.cells.size - field.offset_of(entry.at, size), 0)
+  offset = field.offset_of(entry.at, size)
+  room = field.cells.size - if offset < field.cells.size { offset } else { -1 }
   flag.at == entry.at and flag.text == entry.text.first_items(room) and match flag.kind {
     :protected_write => not is_input
     :misplaced => is_input and not is_at_start

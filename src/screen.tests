@@ -122,7 +122,8 @@ test "an irregular entry is flagged" {
     ([entry(2, "No")], flag(:protected_write, 2, "No"), "2:No 5:ab 8:xyz"),
     ([entry(2, "")], flag(:protected_write, 2, ""), "2:No 5:ab 8:xyz"),
     ([entry(3, "Ok")], flag(:protected_write, 3, "O"), "2:No 5:ab 8:xyz"),
-    ([entry(1, "Ok")], flag(:protected_write, 1, ""), "2:No 5:ab 8:xyz"),
+    ([entry(1, "Ok")], flag(:protected_write, 1, "Ok"), "2:No 5:ab 8:xyz"),
+    ([entry(7, "12345")], flag(:misplaced, 7, "1234"), "2:No 5:ab 8:xyz"),
     ([entry(0, "12")], flag(:misplaced, 0, "1"), "2:No 5:ab 8:xyz"),
     ([entry(5, "1234")], flag(:too_long, 5, "12"), "2:No 5:12 8:xyz"),
     ([entry(5, "12"), entry(5, "3")], flag(:superseded, 5, "12"), "2:No 5:3. 8:xyz"),
@@ -151,5 +152,5 @@ test "a screen that's just an attribute has nowhere to type" {
   screen.update([input])
   submission = screen.submit([entry(0, "xy")], 1)
   expect submission.outcomes[0].entered is none
-  expect submission.flags() == [flag(:misplaced, 0, "")]
+  expect submission.flags() == [flag(:misplaced, 0, "x")]
 }

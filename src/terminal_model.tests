@@ -176,7 +176,7 @@ fn Model.flag(self, kind: Irregularity, at: Int, text: Str) -> ListedFlag {
 
 fn Model.type_in(edit self, at: Int, characters: [Char], edit turn: Turn) {
   cells = @cells(at)
-  room = if cells.find(at) is some(offset) { cells.size - offset } else { 0 }
+  room = if cells.find(at) is some(offset) { cells.size - offset } else { 1 + cells.size }
   inside = Text.from_chars(characters.first_items(room))
   if @attribute(at).is_protected { return turn.flags.push(@flag(:protected_write, at, inside)) }
   if cells.first() != at { return turn.flags.push(@flag(:misplaced, at, inside)) }
