@@ -44,7 +44,7 @@ None.
 - A write into a protected field is flagged even if it's empty or changes nothing. If the field is
   hidden too, the form is flagged, with no position or text.
 - A flag quotes a misaddressed entry as far as it lies in the visible field that it's addressed to.
-  The position of a field's `field` order is that field's, so a quote from there can be one longer than its size.
+  The position of the `field` order is that field's, so a quote from there can be its size plus one.
 - Three other things are flagged in a visible input field. Text that isn't addressed to the field's
   start isn't applied. Text that's too long is cut, and the excess isn't shown, since it might belong
   to a hidden field. If a field is returned twice, the last value stands and the flag gives the other.

@@ -80,10 +80,11 @@ ends in `.session`, in any case of A to Z, and in byte order of their paths. PAT
 and a file that's reached twice is searched once, under its first path. To recover a session that's named
 `search`, write `./search`.
 
-The program may read only what its command line names, and what's below those folders. Below a PATH, a
-link is followed only to a file inside that same PATH. One that leads out, or can't be followed, is a
-file that `can't be read`, whatever its name. To search its target, give that as a PATH. Stet's runtime
-also reports the first such link on standard error, with advice for programmers that you can ignore.
+The program may read only standard input, what its command line names, and what's below those folders.
+Below a PATH, a link is followed only to a file inside that same PATH. One that leads out, or can't be
+followed, is a file that `can't be read`, whatever its name. To search its target, give that as a PATH.
+Stet's runtime also reports the first such link on standard error, with advice for programmers that you
+can ignore.
 
 | A form has to meet all that are given | It does if |
 |-|-|

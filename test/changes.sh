@@ -25,13 +25,14 @@ expect_exit() {
   if grep -m 1 49217 out; then exit 1; fi
 }
 
+# The last command's standard input has been partly read already.
 for change in 'cp b.session a.session' 'cat b.session >> a.session'; do
   for command in \
     '"$PROGRAM" a.session' \
     '"$PROGRAM" - < a.session' \
     '"$PROGRAM" - <> a.session' \
     '"$PROGRAM" /dev/stdin < a.session' \
-    '{ echo "#"; cat original; } 1<> a.session; touch -t 199803020915 a.session; { read -r _; "$PROGRAM" -; } < a.session'
+    '{ echo "#"; cat original; } > a.session; touch -t 199803020915 a.session; { read -r _; "$PROGRAM" -; } < a.session'
   do
     expect_exit 2 "$command" "$change"
     if grep -E '^(End|INCOMPLETE)' out; then exit 1; fi
