@@ -262,13 +262,13 @@ Only tested:
   is written just once, and its headings, the reasons for its gaps and its last line.
 
 Generated sessions are replayed from their text, and each whole form is compared with that of a plain
-model of a terminal. Others are run through the command with different hidden text and entries that
-raise the same flags, and have to give the same output, messages and exit code in each format. They also
-have to flag the same forms with no field hidden. Their CSV is read back by a CSV library, and compared
-with their JSON. Searches of generated archives have to give what recovering each session and filtering
-its forms would, and the same results whatever is hidden. Others are run with each disk call failing in
-turn, or with a session changed before each. That a search's memory doesn't grow with its forms or matches was only measured by hand, on 20,000
-files with up to 200,000 forms in all.
+model of a terminal. Others are run through the command with different hidden text and entries that raise
+the same flags, and have to give the same output, messages and exit code in each format. They also have
+to flag the same forms with no field hidden. Their CSV is read back by a CSV library, and compared with
+their JSON. Searches of generated archives have to give what recovering each session and filtering its
+forms would, and the same results whatever is hidden. Others are run with each disk call failing in turn,
+or with a session changed before each. That a search's memory doesn't grow with its forms or matches was
+only measured by hand, on 20,000 files with up to 200,000 forms in all.
 
 Positions and arithmetic that aren't proved to be in range are checked at run time. The proofs are
 about calls that return, so they don't rule out that such a check stops the program.
