@@ -2,10 +2,8 @@
 import csv
 import json
 import server/scenarios { CommandResult, run_command, write_file }
-import ./main
+import ./helpers { with_tool }
 import ./terminal_model { SecretSession, quoted }
-
-fn with_tool(scene: fn()) { scenarios.run(main.main, autostart: false, scene) }
 
 fn sheet(rows: [Str]) -> Text {
   "path,form,time,key,flagged,row,column,label,status,displayed,entered,submitted,remarks\n"
@@ -13,7 +11,7 @@ fn sheet(rows: [Str]) -> Text {
 }
 
 fn expect_rows(path: Str, input: Str, exit_code: Int, rows: [Str]) {
-  with_tool(() => {
+  with_tool([], () => {
     if path != "-" { write_file(path, input) }
     result = run_command("'{path}' --format csv", input: input)
     expect result.stdout == sheet(rows) and result.exit_code == exit_code
@@ -201,7 +199,7 @@ test "a search has the rows of its matches, under their paths" with scenarios {
     `"in/east, 2/c.session",1,1998-03-31T09:15:40Z,ENTER,no,3,2,,displayed,Priority,,Priority,`,
     `"in/east, 2/c.session",1,1998-03-31T09:15:40Z,ENTER,no,3,11,Priority,kept,SAME DAY,,SAME DAY,`,
   ])
-  with_tool(() => {
+  with_tool([], () => {
     write_file("in/a.session", branch_114)
     write_file("in/b.session", payment("207-55810", "1998-03-09", "15.00"))
     write_file("in/east, 2/c.session", payment("114-20931", "1998-03-31", "1,250.00"))
@@ -222,7 +220,7 @@ test "a damaged session's last row says so" with scenarios {
 }
 
 test "a search's gaps have a row each, after its matches" with scenarios {
-  with_tool(() => {
+  with_tool([], () => {
     write_file("in/a,\n.session", "")
     write_file("in/b.session", torn)
     expect run_command("search in -f csv") == CommandResult {
@@ -302,7 +300,7 @@ fn JsonForm.expected_rows(self, path: Str) -> List<List<Text>> {
 
 // Whether it's recovered or searched, a CSV reader has to find what the session's JSON has.
 fn expect_as_in_json(text: Str, path: Str, shown_path: Str) {
-  with_tool(() => {
+  with_tool([], () => {
     write_file(path, text)
     reference = run_command("- -f json", input: text)
     lines = reference.stdout.lines()

@@ -1,15 +1,9 @@
 // These tests give the real main every kind of file as its --out, on a simulated machine.
-import file_details
-import system
 import server/scenarios { CommandResult, main_host, read_file, run_command, write_file }
-import ./main
+import ./helpers { make_link, set_mode, with_tool }
 
 const source = "session 1 4 \"Source\"\nreply ENTER\nend\nend session\n"
-
-fn with_tool(scene: fn()) {
-  files: [(Str, [u8])] = [("in/source.session", source)]
-  scenarios.run(main.main, autostart: false, files: files, scene)
-}
+const one_source: List<(Str, [u8])> = [("in/source.session", source)]
 
 fn each_command() -> Str { each("in/source.session", "-", "search in") }
 
@@ -41,21 +35,11 @@ test "--out replaces a file only if it can be read, and has no session's header 
   name = each(Name.all)
   is_readable = each(true, false)
   link: Name? = each(none, Name.no_dot, Name.mixed_case)
-  with_tool(() => {
+  with_tool(one_source, () => {
     path = "out/{name.text}"
     write_file(path, contents.text)
-    main_host()
-      .run_function(
-        () => {
-          if link is some(alias) {
-            file_details.make_symlink(system.any_path(path), "./{alias.text}")
-          }
-
-          if not is_readable { file_details.chmod("out/{name.text}", 0o200) }
-        } catch e {
-          panic("{e}")
-        }
-      )
+    if link is some(alias) { make_link(path, alias.text) }
+    if not is_readable { set_mode(path, 0o200) }
 
     result = run_command("{command} --out {link?.text else path}", input: source)
     is_named = name.is_for_sessions or link?.is_for_sessions == true
@@ -72,7 +56,7 @@ test "--out replaces a file only if it can be read, and has no session's header 
 test "--out makes a new file of any name" with scenarios {
   command = each_command()
   name = each(Name.all)
-  with_tool(() => {
+  with_tool(one_source, () => {
     expect run_command("{command} --out {name.text}", input: source) == CommandResult {}
     expect read_file(name.text) == run_command(command, input: source).stdout
   })
@@ -80,7 +64,7 @@ test "--out makes a new file of any name" with scenarios {
 
 test "--out is refused if it can't even be looked up" with scenarios {
   command = each_command()
-  with_tool(() => {
+  with_tool(one_source, () => {
     write_file("locked", source)
     main_host().edit_disk(disk => { disk.denied = ["locked"] })
     expect_refused(run_command("{command} --out locked", input: source))
@@ -88,7 +72,7 @@ test "--out is refused if it can't even be looked up" with scenarios {
 }
 
 test "--out doesn't replace a session that's put there during the run" with scenarios {
-  with_tool(() => {
+  with_tool(one_source, () => {
     running = scenarios.start_command("- --out late")
     running.type_text("session 1 4\nreply ENTER\nend\n")
     expect running.wait_for_exit(1s) is none

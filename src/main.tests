@@ -1,6 +1,7 @@
 // These tests run the real main on a simulated machine.
 import csv
 import server/scenarios { CommandResult, check_all_or_nothing, read_file, run_command, write_file }
+import ./helpers { with_tool }
 import ./terminal_model { SecretSession, Tampering }
 
 const transfer: Str = embed "../examples/transfer.session"
@@ -17,17 +18,14 @@ const sign_on = """
 
   """
 
-fn with_tool(scene: fn()) {
-  files: [(Str, [u8])] = [
-    ("transfer", transfer),
-    ("clean", sign_on + "end session"),
-    ("old", "kept\n"),
-  ]
-  scenarios.run(main, autostart: false, files: files, scene)
-}
+const recordings: List<(Str, [u8])> = [
+  ("transfer", transfer),
+  ("clean", sign_on + "end session"),
+  ("old", "kept\n"),
+]
 
 test "prints the example's pages, and exits with 1 for its flag" with scenarios {
-  with_tool(() => {
+  with_tool(recordings, () => {
     expect run_command("transfer") == CommandResult {
       exit_code: 1,
       stdout: transfer_text,
@@ -39,14 +37,14 @@ test "prints the example's pages, and exits with 1 for its flag" with scenarios 
 }
 
 test "--out saves the pages" with scenarios {
-  with_tool(() => {
+  with_tool(recordings, () => {
     expect run_command("clean --out old") == CommandResult {}
     expect read_file("old") == run_command("clean").stdout
   })
 }
 
 test "whatever fails, the output is the old one or the new one" with scenarios {
-  with_tool(() => check_all_or_nothing("clean --out old"))
+  with_tool(recordings, () => check_all_or_nothing("clean --out old"))
 }
 
 test "a wrong command line overwrites nothing" with scenarios {
@@ -56,7 +54,7 @@ test "a wrong command line overwrites nothing" with scenarios {
     ("absent --out clean", "\"absent\": no such file or folder"),
   )
 
-  with_tool(() => {
+  with_tool(recordings, () => {
     expect run_command(arguments)
       == CommandResult { exit_code: 2, stderr: "recover-forms: {message}\n" }
     expect read_file("clean") == sign_on + "end session"
@@ -64,7 +62,7 @@ test "a wrong command line overwrites nothing" with scenarios {
 }
 
 test "a session that's piped in isn't replaced by its own pages" with scenarios {
-  with_tool(() => {
+  with_tool(recordings, () => {
     result = run_command("- --out transfer", input: transfer)
     expect read_file("transfer") == transfer
     expect result
@@ -74,7 +72,7 @@ test "a session that's piped in isn't replaced by its own pages" with scenarios 
 
 test "pages whose title is a valid header are kept, like any file that has one" with scenarios {
   input = "session 1 1 \"session 1 1\"\nend session\n"
-  with_tool(() => {
+  with_tool([], () => {
     expect run_command("- --out pages", input: input) == CommandResult {}
     expect run_command("- --out pages", input: input)
       == CommandResult { exit_code: 2, stderr: "recover-forms: --out names a session\n" }
@@ -82,7 +80,7 @@ test "pages whose title is a valid header are kept, like any file that has one" 
 }
 
 test "damage keeps the earlier forms, and is located without being quoted" with scenarios {
-  with_tool(() => {
+  with_tool(recordings, () => {
     result = run_command("-", input: sign_on + "reply ENTER\nat 1 6 \"4921\nend\nreply PF1\nend\n")
     expect result.exit_code == 3
     expect result.stderr == "recover-forms: -: line 9: a quotation mark isn't closed\n"
@@ -96,17 +94,18 @@ test "damage keeps the earlier forms, and is located without being quoted" with 
 test "a session that's cut anywhere is never taken as complete" with scenarios {
   whole = sign_on + "end session"
   with_tool(
+    [],
     () => for size in "session 1 1".size..whole.size {
       result = run_command("-", input: whole[..size])
       expect result.exit_code == 3 and result.stdout.contains("INCOMPLETE")
       expect result.stdout.contains("Form 1") == (size >= sign_on.size - 1)
       expect not (result.stdout + result.stderr).contains("49")
-    }
+    },
   )
 }
 
 test "the HTML marks who wrote what, and lists a wrapped value whole" with scenarios {
-  with_tool(() => {
+  with_tool(recordings, () => {
     html = run_command("transfer --format html").stdout
     expect html.contains("From       <span class='input'>114-20931  </span>")
     expect html.contains("<span class='entered'>7200.00</span>")
@@ -128,7 +127,7 @@ test "a session can't put markup in the HTML" with scenarios {
       at 1 2 "<b>" at 1 6 "<b>"
     end
     """
-  with_tool(() => {
+  with_tool([], () => {
     html = run_command("- -f html", input: input).stdout
     expect not html.contains("<b>") and html.count("&lt;b&gt;") == 9
     expect html.contains("<p class='damaged'>INCOMPLETE")
@@ -163,14 +162,14 @@ test "the JSON tells an unreturned field from a cleared one, and says if it's in
       + "`end session`"
       + `"}`,
   ]
-  with_tool(() => {
+  with_tool([], () => {
     expect run_command("- -f json", input: input).stdout == expected.join("\n") + "\n"
   })
 }
 
 test "the JSON of a whole session has its title and times, and says that it's complete"
     with scenarios {
-  with_tool(() => {
+  with_tool(recordings, () => {
     lines = run_command("transfer -f json").stdout.lines().map(line => "{line}")
     expect lines.size == 5
     expect lines[0]
@@ -183,7 +182,7 @@ test "the JSON of a whole session has its title and times, and says that it's co
 }
 
 test "no format shows a hidden field" (format: Format) with scenarios {
-  with_tool(() => {
+  with_tool([], () => {
     tampered = transfer.replace(`at 6 15 ""`, `at 6 15 "" at 7 31 "RISK GRADE A"`)
     result = run_command("- -f {format.name}", input: tampered)
     printed = result.stdout + result.stderr
@@ -201,7 +200,7 @@ test "sessions that differ only in hidden text give the same output, messages an
   generated: SecretSession,
   format: Format,
 ) with scenarios {
-  with_tool(() => {
+  with_tool([], () => {
     original = run_command("- -f {format.name}", input: generated.text(none))
     expect (original.exit_code == 3) == generated.is_cut and original.exit_code != 2
     for secret in ["", " ", `"é" # end <b>`, "x".repeat(300)] {
@@ -214,7 +213,7 @@ test "no output tells which hidden input fields were returned, or how one was ir
   generated: SecretSession,
   format: Format,
 ) with scenarios {
-  with_tool(() => {
+  with_tool([], () => {
     original = run_command("- -f {format.name}", input: generated.text(none))
     for tampering in Tampering.all {
       expect run_command("- -f {format.name}", input: generated.text(none, tampering)) == original
@@ -225,7 +224,7 @@ test "no output tells which hidden input fields were returned, or how one was ir
 test "the same forms are flagged whether or not their fields are hidden" (generated: SecretSession)
     with scenarios {
   text = generated.text(none)
-  with_tool(() => {
+  with_tool([], () => {
     hidden = run_command("-", input: text)
     visible = run_command("-", input: text.replace(" hidden", ""))
     expect hidden.stdout.lines().filter(line => line.ends_with("FLAGGED"))
@@ -243,7 +242,7 @@ test "however a session arrives, --out replaces its earlier pages and never the 
   preamble = each("", "\u{feff}# A comment\r\n\r\n")
   text = preamble + generated.text(none)
   command = "{source} -f {format.name}"
-  with_tool(() => {
+  with_tool([], () => {
     write_file("original", text)
     refused = run_command("{command} --out ./original", input: text)
     expect read_file("original") == text and refused.exit_code == 2
@@ -267,6 +266,7 @@ test "damage at any line gives the earlier forms, and outranks a flag" (format: 
     with scenarios {
   lines = transfer.lines().map(line => "{line}\n")
   with_tool(
+    [],
     () => for count in 2..=lines.size {
       earlier = lines[..count].join("")
       input = earlier + "\"tulip\n" + lines[count..].join("")
@@ -279,12 +279,12 @@ test "damage at any line gives the earlier forms, and outranks a flag" (format: 
 
       replies = earlier.split_text("\nreply ").list()[1..].count(rest => rest.contains("\nend\n"))
       expect count_forms(result.stdout, format) == replies
-    }
+    },
   )
 }
 
 test "a character outside ASCII that isn't quoted is damage like any other" with scenarios {
-  with_tool(() => {
+  with_tool([], () => {
     result = run_command("-", input: sign_on + "reply ENTER\nat 1 6 Zoë\nend\nend session\n")
     expect result.exit_code == 3 and result.stdout.contains("Recovered before that: 1 form")
     expect result.stderr == "recover-forms: -: line 9: {Problem.bad_entry.message}\n"
@@ -305,7 +305,7 @@ fn with_replies(painting: Str, replies: [Str]) -> Text {
 }
 
 test "an entry that overruns a hidden field is flagged" with scenarios {
-  with_tool(() => {
+  with_tool([], () => {
     result = run_command("-", input: with_replies(pin_screen, [`at 1 6 "4921 Limit 9000"`]))
     expect result.exit_code == 1 and result.stderr == "recover-forms: -: flagged forms: 1\n"
     expect result.stdout == """
@@ -357,7 +357,7 @@ test "every kind of irregular hidden entry gets the same notice, on its own form
   )
 
   listing = "  1,2    displayed \"PIN\"\n  1,11   displayed \"Limit 5000\"\n"
-  with_tool(() => {
+  with_tool([], () => {
     result = run_command("-", input: with_replies(pin_screen, replies))
     expect result.exit_code == 1
     expect result.stdout == sign_on_pages(" PIN      Limit 5000    ", listing, flagged, counts)
@@ -373,7 +373,7 @@ test "a hidden field that wraps is overrun only past its own end" with scenarios
     """
   input = with_replies(painting, [`at 1 23 "4921"`, `at 1 23 "4921 Limit 9000"`])
   listing = "  1,4    displayed \"Limit 5000\"\n  1,19   displayed \"PIN\"\n"
-  with_tool(() => {
+  with_tool([], () => {
     result = run_command("-", input: input)
     expect result.exit_code == 1
     expect result.stdout
@@ -393,7 +393,7 @@ const three_secrets = """
 test "several irregular hidden entries get one notice, which comes last" with scenarios {
   entries = `at 1 6 "492177" at 2 21 "x" at 2 7 "Ann" at 2 13 "RISK A" at 1 6 "1"`
   input = with_replies(three_secrets, [entries])
-  with_tool(() => {
+  with_tool([], () => {
     result = run_command("-", input: input)
     expect result.exit_code == 1
     expect result.stdout == """
@@ -429,7 +429,7 @@ test "the JSON keeps the two flags on hidden fields apart" with scenarios {
     `at 1 6 "4921" at 2 20 "1234"`,
   ])
   expected = [(true, false, "   "), (false, true, "Ann"), (false, false, "Ann")]
-  with_tool(() => {
+  with_tool([], () => {
     result = run_command("- -f json", input: input)
     lines = result.stdout.lines()
     expect result.exit_code == 1 and lines.size == 5
@@ -456,7 +456,7 @@ test "--out doesn't replace a session that isn't being read" with scenarios {
     ("in/b.session --out tape-12.log", "tape-12.log", "# Tape 12\n" + till(1)),
   )
 
-  with_tool(() => {
+  with_tool([], () => {
     write_file("in/b.session", till(2) + "end session\n")
     write_file(path, contents)
     result = run_command(arguments)
@@ -492,7 +492,7 @@ const capped = """
   """
 
 test "an amount that the host partly painted over isn't credited to the clerk" with scenarios {
-  with_tool(() => {
+  with_tool([], () => {
     result = run_command("-", input: capped)
     expect result.exit_code == 0
     expect result.stdout.lines().filter(line => line.starts_with("  1,9 ")) == [
@@ -526,7 +526,7 @@ test "the JSON says that a value is reworked, even if only the clerk's spaces ar
     end
     end session
     """
-  with_tool(() => {
+  with_tool([], () => {
     lines = run_command("- -f json", input: input).stdout.lines()
     expect lines[1].contains(`"displayed":"","carried_from":[],"is_reworked":false,"is_partly`)
     expect lines[2].contains(

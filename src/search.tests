@@ -1,12 +1,10 @@
 // These tests run searches through the real main, on a simulated machine.
-import file_details
 import json
-import system
 import server/scenarios {
   CommandResult, check_all_or_nothing, main_host, read_file, run_command, write_file,
 }
 import ./form { ListedField }
-import ./main
+import ./helpers { make_link, set_mode, with_tool }
 import ./terminal_model { SecretSession }
 
 fn transfer(from: Str, reply: Str, entries: [Str]) -> Text {
@@ -47,17 +45,14 @@ const menu =
 
 const opening = "Search results\nA * marks each row in which the clerk entered text on that form.\n"
 
-fn with_archive(scene: fn()) {
-  files: [(Str, [u8])] = [
-    ("in/a.session", torn),
-    ("in/b.session", "Tape 12 index\n"),
-    ("in/c.session", whole),
-    ("empty/readme.txt", menu),
-    ("menu", menu),
-    ("old", "kept\n"),
-  ]
-  scenarios.run(main.main, autostart: false, files: files, scene)
-}
+const mixed_archive: List<(Str, [u8])> = [
+  ("in/a.session", torn),
+  ("in/b.session", "Tape 12 index\n"),
+  ("in/c.session", whole),
+  ("empty/readme.txt", menu),
+  ("menu", menu),
+  ("old", "kept\n"),
+]
 
 // The text pages that a command gives, such as recovering one session, each with the blank line
 // before it.
@@ -67,7 +62,7 @@ fn pages(arguments: Str) -> List<Text> {
 }
 
 test "files are searched in the order given, once each, under their first paths" with scenarios {
-  with_archive(() => {
+  with_tool(mixed_archive, () => {
     expect run_command("search ./menu in/c.session menu in/../in/c.session") == CommandResult {
       exit_code: 1,
       stdout: opening
@@ -80,7 +75,7 @@ test "files are searched in the order given, once each, under their first paths"
 }
 
 test "no gap stops a search, and a gap outranks a flag" with scenarios {
-  with_archive(() => {
+  with_tool(mixed_archive, () => {
     main_host().edit_disk(disk => { disk.denied = ["menu"] })
     expect run_command("search menu in/b.session in/a.session in/c.session menu") == CommandResult {
       exit_code: 3,
@@ -102,7 +97,7 @@ test "no gap stops a search, and a gap outranks a flag" with scenarios {
 }
 
 test "the HTML is one document, with no repeated id" with scenarios {
-  with_archive(() => {
+  with_tool(mixed_archive, () => {
     html = run_command("search menu in/c.session -f html").stdout
     expect html.starts_with("<!doctype html>") and html.count("<!doctype") == 1
     expect html.contains("<h1>Search results</h1>") and html.count("<style>") == 1
@@ -125,7 +120,7 @@ test "a search that's refused writes nothing" with scenarios {
     ("menu absent", "\"absent\": no such file or folder"),
   )
   out = each("", "--out old")
-  with_archive(() => {
+  with_tool(mixed_archive, () => {
     result = run_command("search {arguments} {out}")
     expect result.exit_code == 2 and result.stdout == "" and result.stderr.contains(message)
     expect read_file("old") == "kept\n"
@@ -135,7 +130,7 @@ test "a search that's refused writes nothing" with scenarios {
 test "--out is never one of the files to search" with scenarios {
   arguments =
     each("in --out in/c.session", "menu in/c.session --out ./in/c.session", "old --out old")
-  with_archive(() => {
+  with_tool(mixed_archive, () => {
     expect run_command("search {arguments}") == CommandResult {
       exit_code: 2,
       stderr: "recover-forms: --out names one of the files to search\n",
@@ -146,7 +141,7 @@ test "--out is never one of the files to search" with scenarios {
 }
 
 test "--out saves a search's results" with scenarios {
-  with_archive(() => {
+  with_tool(mixed_archive, () => {
     expect run_command("search menu --out old") == CommandResult {}
     expect read_file("old") == run_command("search menu").stdout
   })
@@ -154,7 +149,7 @@ test "--out saves a search's results" with scenarios {
 
 // A failed read rightly gives other results, with a gap, so the next test has the disk's errors.
 test "after a crash, a search's output is the old one or the new one" with scenarios {
-  with_archive(() => check_all_or_nothing("search menu --out old", except: [:error]))
+  with_tool(mixed_archive, () => check_all_or_nothing("search menu --out old", except: [:error]))
 }
 
 // Makes one disk call fail, after `call` others have passed.
@@ -167,7 +162,7 @@ fn run_with_failure(arguments: Str, call: Int) -> CommandResult {
 
 test "a failed read is a gap that keeps the earlier forms, and a failed write never is"
     with scenarios {
-  with_archive(() => {
+  with_tool(mixed_archive, () => {
     // The comment puts the file's last line beyond its first read.
     write_file("long", menu.replace("end session", "#{" ".repeat(70_000)}\nend session"))
     page = "{opening}\nSession \"long\"\n{pages("long")[0]}"
@@ -193,7 +188,7 @@ test "a failed read is a gap that keeps the earlier forms, and a failed write ne
 }
 
 test "one session is still needed without `search`, and may have that name" with scenarios {
-  with_archive(() => {
+  with_tool(mixed_archive, () => {
     write_file("search", menu)
     expect run_command("./search") == run_command("menu")
     expect run_command("") == CommandResult {
@@ -216,7 +211,7 @@ test "a folder stands for its .session files, in byte order of their whole paths
     "d.session/e.session", "é.session",
   ]
   folder = each("tree", "tree/")
-  with_archive(() => {
+  with_tool([], () => {
     for name in names.reversed() + ["a/session", "b.SESSIONS", "c.session.bak"] {
       write_file("tree/{name}", menu)
     }
@@ -228,9 +223,9 @@ test "a folder stands for its .session files, in byte order of their whole paths
 }
 
 test "a folder that can't be read is one gap, and isn't counted as a file" with scenarios {
-  with_archive(() => {
+  with_tool([], () => {
     for name in ["a/1", "b/1", "b/2", "c"] { write_file("tree/{name}.session", menu) }
-    main_host().run_function(() => file_details.chmod("tree/a", 0o300) catch e { panic("{e}") })
+    set_mode("tree/a", 0o300)
     main_host().edit_disk(disk => { disk.denied = ["tree/b/1.session"] })
     expect outline("tree ./tree tree/a") == [
       `Session "tree/b/2.session"`,
@@ -248,7 +243,7 @@ test "a folder that can't be read is one gap, and isn't counted as a file" with 
 
 test "a link that leads out of its PATH is a gap, and another PATH can reach its target"
     with scenarios {
-  with_archive(() => {
+  with_tool(mixed_archive, () => {
     for name in ["tree/inside", "tree/sub/a.session"] { write_file(name, menu) }
     make_link("../inside", "tree/sub/b.session")
     make_link("../../menu", "tree/sub/c.session")
@@ -266,7 +261,7 @@ test "a link that leads out of its PATH is a gap, and another PATH can reach its
 
 test "whichever disk call fails, a search is whole or says that it isn't, and replaces no session"
     with scenarios {
-  with_archive(() => {
+  with_tool([], () => {
     for name in ["a/1", "b"] { write_file("tree/{name}.session", menu) }
     sound = run_command("search tree")
     for call in 0..50 {
@@ -279,7 +274,7 @@ test "whichever disk call fails, a search is whole or says that it isn't, and re
 }
 
 test "--text finds a value that was entered, and one that was cleared" with scenarios {
-  with_archive(() => {
+  with_tool([], () => {
     write_file(
       "archive/B.session",
       `session 2 20 "Branch ""B"""`
@@ -337,7 +332,7 @@ test "--text finds a value that was entered, and one that was cleared" with scen
 
 // Searching this session, whose title is "T" and which has no flags, has to give just these forms.
 fn expect_matches(session: Str, conditions: Str, numbers: [Int]) {
-  with_archive(() => {
+  with_tool([], () => {
     write_file("one", session)
     every_page = pages("one")
     heading = if numbers.is_empty() { "" } else { "\nSession \"one\" \"T\"\n" }
@@ -418,7 +413,7 @@ test "no condition finds hidden or withheld text" with scenarios {
 }
 
 test "--text finds a flag's text, and the forms before damage" with scenarios {
-  with_archive(() => {
+  with_tool(mixed_archive, () => {
     result = run_command("search in --text 207-")
     expect result.exit_code == 3
     expect result.stdout == """
@@ -436,7 +431,7 @@ test "--text finds a flag's text, and the forms before damage" with scenarios {
 }
 
 test "the JSON has each session with its matches, and then the gaps" with scenarios {
-  with_archive(() => {
+  with_tool(mixed_archive, () => {
     result = run_command("search in/c.session in --text 207- --format json")
     expected: List<Text> = [
       `{"type":"session","path":"in/c.session","title":"Whole","rows":2,"columns":20}`,
@@ -453,7 +448,7 @@ test "the JSON has each session with its matches, and then the gaps" with scenar
 }
 
 test "--flagged gives only the flagged forms" with scenarios {
-  with_archive(() => {
+  with_tool(mixed_archive, () => {
     result = run_command("search in/c.session in/c.session --flagged")
     expect result.exit_code == 1
     expect result.stdout == """
@@ -509,7 +504,7 @@ test "a search gives what recovering each session and filtering its forms would"
   sessions: SecretSessions,
   filters: Filters,
 ) with scenarios {
-  with_archive(() => {
+  with_tool([], () => {
     var expected = List<Text>(), gaps = List<Text>(), forms = 0, matches = 0, has_flag = false
     for index, generated in sessions {
       path = "tree/{index}.session"
@@ -548,7 +543,7 @@ fn html_sections(document: Str) -> List<Text> {
 
 test "a search's pages are those of the session alone, but for their ids" (generated: SecretSession)
     with scenarios {
-  with_archive(() => {
+  with_tool([], () => {
     write_file("one", generated.text(none))
     expect pages("search one") == pages("one")
     expect html_sections(run_command("search one -f html").stdout.replace("file-1-", ""))
@@ -561,7 +556,8 @@ test "no search tells apart sessions that differ only in hidden text" (
   filters: Filters,
   format: Format,
 ) with scenarios {
-  with_archive(
+  with_tool(
+    [],
     () => for guess in [as_arguments(filters), "--text 4", "--entered 4", "--text ' '"] {
       command = "search one -f {format.name} {guess}"
       write_file("one", generated.text(none))
@@ -571,7 +567,7 @@ test "no search tells apart sessions that differ only in hidden text" (
         write_file("one", generated.text(secret))
         expect run_command(command) == original
       }
-    }
+    },
   )
 }
 
@@ -580,17 +576,8 @@ fn till(number: Int) -> Text {
     + "reply ENTER\nat 1 9 \"{number}0.00\"\nend\nend session\n"
 }
 
-fn make_link(target: Str, at: Str) {
-  main_host()
-    .run_function(
-      () => file_details.make_symlink(system.any_path(target), system.any_path(at)) catch e {
-        panic("{e}")
-      }
-    )
-}
-
 test "the ending .session counts in any case" with scenarios {
-  with_archive(() => {
+  with_tool([], () => {
     for index, name in ["T.SESSION", "a.session", "old/c.Session", "d.sessions"] {
       write_file("archive/{name}", till(index + 1))
     }
@@ -606,7 +593,7 @@ test "the ending .session counts in any case" with scenarios {
 }
 
 test "a linked folder outside the PATH is a gap" with scenarios {
-  with_archive(() => {
+  with_tool([], () => {
     write_file("archive/a.session", till(1))
     write_file("1998/b.session", till(2))
     make_link("../1998", "archive/1998")
@@ -646,7 +633,7 @@ test "a search passes over nothing below a folder that may lead to another sessi
     ("a.session.bak", false),
     ("a.seſſion", false),
   )
-  with_archive(() => {
+  with_tool(mixed_archive, () => {
     path = "tree/sub/{name}"
     for other in ["tree/inner/notes", "tree/sub/z.session"] { write_file(other, menu) }
     if thing.link is some(target) {
@@ -695,7 +682,7 @@ test "--text finds an entry that's addressed to a visible field's order" with sc
     end
     end session
     """
-  with_archive(() => {
+  with_tool([], () => {
     write_file("early.session", early)
     result = run_command("search early.session --text 207-55810")
     expect result.exit_code == 1

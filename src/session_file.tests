@@ -1,7 +1,7 @@
 // These tests change a session before each file operation of the real main, on a simulated machine.
 import sim
 import server/scenarios { CommandResult, read_file, remove_file, run_command, write_file }
-import ./main
+import ./helpers { with_tool }
 
 // The comments spread it over several reads. Any splice of two of these would be a valid session.
 fn sample(title: Str, attribute: Str, entry: Str) -> Text {
@@ -49,7 +49,7 @@ test "whenever a session changes, a run gives just one version of it, or is a fa
     (memo.replace("end session", "damage"), pin),
   )
 
-  scenarios.run(main.main, autostart: false, () => {
+  with_tool([], () => {
     earlier = run_on(before, command)
     later = run_on(after, command)
     var verdicts = List<Str>()

@@ -1,0 +1,24 @@
+// What the tests share, to run the real main on a simulated machine.
+import file_details
+import system
+import server/scenarios { main_host }
+import ./main
+
+// The machine starts with these files, each a path and its contents.
+pub fn with_tool(files: [(Str, [u8])], scene: fn()) {
+  scenarios.run(main.main, autostart: false, files: files, scene)
+}
+
+pub fn make_link(target: Str, at: Str) {
+  main_host()
+    .run_function(
+      () => file_details.make_symlink(system.any_path(target), system.any_path(at)) catch e {
+        panic("{e}")
+      }
+    )
+}
+
+pub fn set_mode(path: Str, mode: u32) {
+  main_host()
+    .run_function(() => file_details.chmod(system.any_path(path), mode) catch e { panic("{e}") })
+}
