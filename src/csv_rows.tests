@@ -2,7 +2,8 @@
 import csv
 import json
 import server/scenarios { CommandResult, run_command, write_file }
-import ./helpers { with_tool }
+import ./helpers { JsonForm, with_tool }
+import ./samples { Pieces, spelled }
 import ./terminal_model { SecretSession, quoted }
 
 fn sheet(rows: [Str]) -> Text {
@@ -235,18 +236,6 @@ test "a search's gaps have a row each, after its matches" with scenarios {
   })
 }
 
-data JsonForm {
-  number: Int,
-  time: Text?,
-  key: Text,
-  is_flagged: Bool,
-  wrote_unlisted_field: Bool,
-  has_unlisted_irregularity: Bool,
-  fields: List<ListedField>,
-}
-
-JsonForm is json.Json
-
 fn expected_remarks(field: ListedField) -> Text {
   var text = ""
   if field.wraps { text.add("; wraps past the screen's end") }
@@ -263,9 +252,9 @@ fn expected_remarks(field: ListedField) -> Text {
   text.trim_prefix("; ")
 }
 
-fn JsonForm.expected_rows(self, path: Str) -> List<List<Text>> {
+fn expected_rows(found: JsonForm, path: Str) -> List<List<Text>> {
   var tails = List<List<Text>>()
-  for field in @fields {
+  for field in found.fields {
     tails.push([
       "{field.row}",
       "{field.column}",
@@ -279,21 +268,21 @@ fn JsonForm.expected_rows(self, path: Str) -> List<List<Text>> {
   }
 
   blanks: List<Text> = List.filled(7, "")
-  if @wrote_unlisted_field {
+  if found.wrote_unlisted_field {
     tails.push(blanks + ["FLAG: the reply wrote into a protected field that can't be shown"])
   }
 
-  if @has_unlisted_irregularity {
+  if found.has_unlisted_irregularity {
     tails.push(blanks + ["FLAG: the reply had an irregular entry in a field that can't be shown"])
   }
 
   if tails.is_empty() { tails.push(blanks + [""]) }
   head: List<Text> = [
     path,
-    "{@number}",
-    @time else "",
-    @key,
-    if @is_flagged { "yes" } else { "no" },
+    "{found.number}",
+    found.time else "",
+    found.key,
+    if found.is_flagged { "yes" } else { "no" },
   ]
   tails.map(tail => head + tail)
 }
@@ -305,7 +294,7 @@ fn expect_as_in_json(text: Str, path: Str, shown_path: Str) {
     reference = run_command("- -f json", input: text)
     lines = reference.stdout.lines()
     expected = lines[1..lines.size - 1].flat_map(
-      line => json.decode<JsonForm>(line).expected_rows(shown_path)
+      line => expected_rows(json.decode<JsonForm>(line), shown_path)
     )
 
     for command in ["", "search"] {
@@ -322,22 +311,6 @@ test "a generated session's rows have the JSON's values" (generated: SecretSessi
   expect_as_in_json(generated.text(none), "one", "one")
 }
 
-// Text that a CSV writer or a spreadsheet treats specially.
-table Piece  | text: Str {
-  comma      | ","
-  quote      | `"`
-  space      | " "
-  formula    | "=1"
-  zeros      | "00"
-  backslash  | `\`
-  letter     | "é"
-  order_mark | "\u{feff}"
-}
-
-type Pieces = List<Piece> where it.size <= 4
-
-fn spelled(pieces: Pieces) -> Text { pieces.map(piece => piece.text).join("") }
-
 test "whatever the text or path, a reader finds thirteen cells with the JSON's values" (
   name: Pieces,
   label: Pieces,
@@ -345,7 +318,7 @@ test "whatever the text or path, a reader finds thirteen cells with the JSON's v
   entered: Pieces,
 ) with scenarios {
   text = """
-    session 1 20
+    session 1 80
     host erase
       field protected {quoted(spelled(label))} field input {quoted(spelled(displayed))}
     end

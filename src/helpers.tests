@@ -1,7 +1,9 @@
-// What the tests share, to run the real main on a simulated machine.
+// What the tests share, to run the real main on a simulated machine and read back its output.
 import file_details
+import json
 import system
 import server/scenarios { main_host }
+import ./form { ListedField }
 import ./main
 
 // The machine starts with these files, each a path and its contents.
@@ -22,3 +24,17 @@ pub fn set_mode(path: Str, mode: u32) {
   main_host()
     .run_function(() => file_details.chmod(system.any_path(path), mode) catch e { panic("{e}") })
 }
+
+// A form as a reader of the JSON finds it.
+pub data JsonForm {
+  number: Int,
+  key: Text,
+  time: Text?,
+  is_flagged: Bool,
+  wrote_unlisted_field: Bool,
+  has_unlisted_irregularity: Bool,
+  screen: List<Text>,
+  fields: List<ListedField>,
+}
+
+pub JsonForm is json.Json

@@ -2,6 +2,7 @@
 import csv
 import server/scenarios { CommandResult, check_all_or_nothing, read_file, run_command, write_file }
 import ./helpers { with_tool }
+import ./samples { till }
 import ./terminal_model { SecretSession, Tampering }
 
 const transfer: Str = embed "../examples/transfer.session"
@@ -445,19 +446,18 @@ test "the JSON keeps the two flags on hidden fields apart" with scenarios {
   })
 }
 
-fn till(number: Int) -> Text {
-  "session 1 20 \"Till {number}\"\nhost erase\nfield protected \"Amount\" field input\nend\n"
-    + "reply ENTER\nat 1 9 \"{number}0.00\"\nend\n"
-}
-
 test "--out doesn't replace a session that isn't being read" with scenarios {
   (arguments, path, contents): (Str, Str, Text) = each(
-    ("search --out in/a.session in/b.session", "in/a.session", till(1) + "end session\n"),
-    ("in/b.session --out tape-12.log", "tape-12.log", "# Tape 12\n" + till(1)),
+    ("search --out in/a.session in/b.session", "in/a.session", till(1)),
+    (
+      "in/b.session --out tape-12.log",
+      "tape-12.log",
+      "# Tape 12\n" + till(1).trim_suffix("end session\n"),
+    ),
   )
 
   with_tool([], () => {
-    write_file("in/b.session", till(2) + "end session\n")
+    write_file("in/b.session", till(2))
     write_file(path, contents)
     result = run_command(arguments)
     expect read_file(path) == contents

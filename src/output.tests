@@ -3,21 +3,11 @@ import json
 import system
 import ./findings { Gap }
 import ./form { Glyph, Ink, ListedField }
+import ./helpers { JsonForm }
 import ./protocol { Layout }
+import ./samples { Pieces, spelled }
 import ./session { Damage, Session }
 import ./terminal_model { ClerkEntry, HostOrder, Model, Shape, Step, quoted }
-
-data JsonForm {
-  number: Int,
-  key: Text,
-  is_flagged: Bool,
-  wrote_unlisted_field: Bool,
-  has_unlisted_irregularity: Bool,
-  screen: List<Text>,
-  fields: List<ListedField>,
-}
-
-JsonForm is json.Json
 
 // Each format has to put the form's values and flags where a reader will look for them.
 fn expect_listed(submitted: Form) {
@@ -26,6 +16,7 @@ fn expect_listed(submitted: Form) {
   expect json.decode<JsonForm>(Format.json.form(submitted, "-")) == JsonForm {
     number: submitted.number,
     key: submitted.key,
+    time: submitted.time.map(sent => "{sent}"),
     is_flagged: flag_count > 0,
     wrote_unlisted_field: submitted.wrote_unlisted_field,
     has_unlisted_irregularity: submitted.has_unlisted_irregularity,
@@ -165,19 +156,6 @@ test "a label's quotation marks don't pass the host's text off as the clerk's" {
     == `  1,20   cleared   Type 'YES' or not ""`
 }
 
-// Text that some format has to escape, or that could be mistaken for part of a listing.
-table Piece | text: Str | html: Str {
-  letter    | "é"       | "é"
-  space     | " "       | " "
-  quote     | `"`       | "&quot;"
-  comment   | "#"       | "#"
-  remark    | "(was "   | "(was "
-  markup    | "<b>&"    | "&lt;b&gt;&amp;"
-}
-
-type Pieces = List<Piece> where it.size <= 6
-
-fn spelled(pieces: Pieces) -> Text { pieces.map(piece => piece.text).join("") }
 fn as_html(pieces: Pieces) -> Text { pieces.map(piece => piece.html).join("") }
 
 // What a reader finds between quotation marks, taking two in a row as one.
@@ -224,7 +202,8 @@ test "whatever is on the screen, each format's list gives back a field's exact v
     json.decode<JsonForm>(Format.json.form(submitted, "-")).fields.last() else panic("unlisted")
   expect (decoded.displayed, decoded.entered, decoded.submitted)
     == (spelled(displayed), entered.map(spelled), value)
-  expect (decoded.label else "") == spelled(label).trim()
+  is_blank = label.all(piece => piece is :space | :order_mark)
+  expect (decoded.label else "") == if is_blank { "" } else { spelled(label).trim() }
 }
 
 test "a search names a session by its path, and by its title if it has one" {

@@ -3,8 +3,8 @@ import json
 import server/scenarios {
   CommandResult, check_all_or_nothing, main_host, read_file, run_command, write_file,
 }
-import ./form { ListedField }
-import ./helpers { make_link, set_mode, with_tool }
+import ./helpers { JsonForm, make_link, set_mode, with_tool }
+import ./samples { till }
 import ./terminal_model { SecretSession }
 
 fn transfer(from: Str, reply: Str, entries: [Str]) -> Text {
@@ -484,19 +484,15 @@ fn as_arguments(filters: [Filter]) -> Text {
   options.join(" ")
 }
 
-data RecoveredForm { is_flagged: Bool, fields: List<ListedField> }
-
-RecoveredForm is json.Json
-
-fn RecoveredForm.passes(self, filter: Filter) -> Bool {
-  entered = @fields.map(field => field.entered else "")
-  others = @fields.map(field => field.displayed)
-    + @fields.map(field => field.submitted)
-    + @fields.flat_map(field => field.flags.map(flag => flag.text))
+fn passes(found: JsonForm, filter: Filter) -> Bool {
+  entered = found.fields.map(field => field.entered else "")
+  others = found.fields.map(field => field.displayed)
+    + found.fields.map(field => field.submitted)
+    + found.fields.flat_map(field => field.flags.map(flag => flag.text))
   match filter {
     :text(snippet) => (entered + others).join("\n").contains(snippet.text())
     :entered(snippet) => entered.join("\n").contains(snippet.text())
-    :flagged => @is_flagged
+    :flagged => found.is_flagged
   }
 }
 
@@ -512,7 +508,7 @@ test "a search gives what recovering each session and filtering its forms would"
       alone = run_command("{path} -f json")
       lines = alone.stdout.lines().map(line => "{line}")
       matching = lines[1..lines.size - 1].filter(
-        line => filters.all(filter => json.decode<RecoveredForm>(line).passes(filter))
+        line => filters.all(filter => passes(json.decode<JsonForm>(line), filter))
       )
       if not matching.is_empty() {
         expected.push(lines[0].replace(`"title"`, "\"path\":\"{path}\",\"title\""))
@@ -569,11 +565,6 @@ test "no search tells apart sessions that differ only in hidden text" (
       }
     },
   )
-}
-
-fn till(number: Int) -> Text {
-  "session 1 20 \"Till {number}\"\nhost erase\nfield protected \"Amount\" field input\nend\n"
-    + "reply ENTER\nat 1 9 \"{number}0.00\"\nend\nend session\n"
 }
 
 test "the ending .session counts in any case" with scenarios {
