@@ -1,6 +1,7 @@
 #!/bin/sh
 # Changes a real session while a slow reader of the output holds the program up.
 set -eu
+. "$(dirname "$0")/helpers.sh"
 
 # Takes the title, the field's attribute and the clerk's entry.
 session() {
@@ -14,13 +15,18 @@ session() {
 session A '' memo-text > original
 session B hidden PIN-49217 > b.session
 
-# Runs the command on a fresh a.session, and makes the change once the output has begun.
-expect_exit() {
-  expected=$1 command=$2 change=$3
+# Runs a command on a fresh a.session, and makes a change once the output has begun. Gives the
+# command's output and exit code.
+run_and_change() {
   cp original a.session
   touch -t 199803020915 a.session
-  { code=0; sh -c "$command" 2> err || code=$?; echo $code > code; } | { read -r _; sh -c "$change"; cat; } > out
-  [ "$(cat code)" = "$expected" ] || { echo "$command, $change: exited with $(cat code)"; exit 1; }
+  { status=0; sh -c "$1" || status=$?; echo $status > status; } | { read -r _; sh -c "$2"; cat; }
+  return "$(cat status)"
+}
+
+# Takes the exit code, the command and the change. The output has to be from the original alone.
+expect_original() {
+  expect_exit "$1" run_and_change "$2" "$3"
   grep -q memo-text out
   if grep -m 1 49217 out; then exit 1; fi
 }
@@ -34,11 +40,11 @@ for change in 'cp b.session a.session' 'cat b.session >> a.session'; do
     '"$PROGRAM" /dev/stdin < a.session' \
     '{ echo "#"; cat original; } > a.session; touch -t 199803020915 a.session; { read -r _; "$PROGRAM" -; } < a.session'
   do
-    expect_exit 2 "$command" "$change"
+    expect_original 2 "$command" "$change"
     if grep -E '^(End|INCOMPLETE)' out; then exit 1; fi
   done
 
-  expect_exit 3 '"$PROGRAM" search a.session original' "$change"
+  expect_original 3 '"$PROGRAM" search a.session original' "$change"
   grep -qx "NOT FULLY SEARCHED \"a.session\": can't be read" out
   grep -q '^Session "original"' out
 done
@@ -46,12 +52,12 @@ done
 # None of these changes the file that's open.
 for change in 'mv a.session moved' 'rm a.session' 'cp b.session new; mv new a.session' 'chmod 600 a.session'; do
   for command in '"$PROGRAM" a.session' '"$PROGRAM" - < a.session' '"$PROGRAM" - <> a.session'; do
-    expect_exit 0 "$command" "$change"
+    expect_original 0 "$command" "$change"
     [ "$(tail -n 1 out)" = 'End of session: 5,000 forms, 0 flagged.' ]
   done
 done
 
 # A named pipe's modification time changes with each write.
 mkfifo pipe
-expect_exit 0 'cat a.session > pipe & "$PROGRAM" pipe' :
-expect_exit 0 'cat a.session > pipe & "$PROGRAM" - < pipe' :
+expect_original 0 'cat a.session > pipe & "$PROGRAM" pipe' :
+expect_original 0 'cat a.session > pipe & "$PROGRAM" - < pipe' :

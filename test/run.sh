@@ -1,14 +1,7 @@
 #!/bin/sh
 # Checks the built program's streams, files and exit codes.
 set -eu
-
-expect_exit() {
-  expected=$1
-  shift
-  code=0
-  "$@" > out 2> err || code=$?
-  [ "$code" = "$expected" ] || { echo "$*: exited with $code, not $expected: $(cat err)"; exit 1; }
-}
+. "$(dirname "$0")/helpers.sh"
 
 cat > good <<'END'
 session 2 10

@@ -1,14 +1,7 @@
 #!/bin/sh
 # Searches real folders that have links, pipes and odd names.
 set -eu
-
-expect_exit() {
-  expected=$1
-  shift
-  code=0
-  "$PROGRAM" search "$@" > out 2> err || code=$?
-  [ "$code" = "$expected" ] || { echo "$*: exited with $code, not $expected: $(cat err)"; exit 1; }
-}
+. "$(dirname "$0")/helpers.sh"
 
 expect_outline() {
   grep -E '^(Session|NOT|INCOMPLETE|End)' out > outline
@@ -29,7 +22,7 @@ ln -s h.session in/h.session
 mkfifo in/i.session
 ln -s in shortcut
 
-expect_exit 3 shortcut in
+expect_exit 3 search shortcut in
 expect_outline <<'END'
 Session "shortcut/a.session"
 NOT FULLY SEARCHED "shortcut/d.session": can't be read
@@ -49,7 +42,7 @@ ln -s "$PWD/tree2/outside" tree/absolute.session
 ln -s door/outside tree/indirect.session
 ln -s ../tree2/outside tree/relative.session
 
-expect_exit 3 tree
+expect_exit 3 search tree
 expect_outline <<'END'
 Session "tree/sub/up.session"
 NOT FULLY SEARCHED "tree/absolute.session": can't be read
@@ -61,7 +54,7 @@ END
 
 # Another PATH can reach the target, but that doesn't let the link lead there.
 for target in tree/inside tree/sub/up.session; do
-  expect_exit 3 tree/sub $target
+  expect_exit 3 search tree/sub $target
   expect_outline <<END
 Session "$target"
 NOT FULLY SEARCHED "tree/sub/up.session": can't be read
@@ -71,19 +64,19 @@ done
 
 # Nor is the output saved through a link that the search wouldn't follow.
 echo kept > tree2/outside
-expect_exit 2 tree --out tree/relative.session
+expect_exit 2 search tree --out tree/relative.session
 [ "$(cat tree2/outside)" = kept ]
 
 # By whatever name, and however it arrives, a file to search is never overwritten.
 for name in in/a.session in/b.session in/c.session elsewhere/linked in/g.session; do
-  expect_exit 2 shortcut --out $name
+  expect_exit 2 search shortcut --out $name
   grep -q -e --out err
 done
 
-cat in/a.session | expect_exit 2 /dev/stdin --out in/a.session
+cat in/a.session | expect_exit 2 search /dev/stdin --out in/a.session
 cmp original in/a.session
 cmp original elsewhere/linked
-cat in/a.session | expect_exit 0 /dev/stdin
+cat in/a.session | expect_exit 0 search /dev/stdin
 expect_outline <<'END'
 Session "/dev/stdin"
 End of search: files 1, forms 1, matches 1.
@@ -94,7 +87,7 @@ for name in '\377c' '\303\251b' '\200a' '"\nEnd of search'; do
   cp original "odd/$(printf "$name").session"
 done
 
-expect_exit 0 odd --out odd/new.session
+expect_exit 0 search odd --out odd/new.session
 cp odd/new.session out
 expect_outline <<'END'
 Session "odd/""?End of search.session"
@@ -108,11 +101,11 @@ cat > rows <<'END'
 "odd/""?End of search.session",1,,ENTER,no,1,1,,kept,,,,
 odd/?a.session,1,,ENTER,no,1,1,,kept,,,,
 END
-expect_exit 0 odd/*search.session odd/*a.session --format csv
+expect_exit 0 search odd/*search.session odd/*a.session --format csv
 sed 1d out | diff rows -
 for name in odd/*search.session odd/*a.session; do
   "$PROGRAM" "$name" --format csv | sed 1d
 done | diff rows -
 
 # Lost output is a failure, and not a gap.
-[ ! -c /dev/full ] || expect_exit 2 original --out /dev/full
+[ ! -c /dev/full ] || expect_exit 2 search original --out /dev/full
