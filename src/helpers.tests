@@ -2,7 +2,7 @@
 import file_details
 import json
 import system
-import server/scenarios { main_host }
+import server/scenarios { CommandResult, main_host, run_command }
 import ./form { ListedField }
 import ./main
 
@@ -38,3 +38,11 @@ pub data JsonForm {
 }
 
 pub JsonForm is json.Json
+
+// Makes one disk call fail, after `call` others have passed.
+pub fn run_with_failure(arguments: Str, call: Int) -> CommandResult {
+  main_host().edit_disk(disk => { disk.failing_calls = [call] })
+  result = run_command(arguments)
+  main_host().edit_disk(disk => { disk.failing_calls = [] })
+  result
+}

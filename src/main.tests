@@ -1,29 +1,11 @@
 // These tests run the real main on a simulated machine.
 import csv
-import server/scenarios { CommandResult, check_all_or_nothing, read_file, run_command, write_file }
+import server/scenarios { CommandResult, run_command }
 import ./helpers { with_tool }
-import ./samples { till }
+import ./samples { recordings, sign_on, transfer }
 import ./terminal_model { SecretSession, Tampering }
 
-const transfer: Str = embed "../examples/transfer.session"
 const transfer_text: Str = embed "../examples/transfer.txt"
-
-const sign_on = """
-  session 1 12
-  host erase
-    field protected "PIN" field input hidden
-  end
-  reply ENTER
-    at 1 6 "4921"
-  end
-
-  """
-
-const recordings: List<(Str, [u8])> = [
-  ("transfer", transfer),
-  ("clean", sign_on + "end session"),
-  ("old", "kept\n"),
-]
 
 test "prints the example's pages, and exits with 1 for its flag" with scenarios {
   with_tool(recordings, () => {
@@ -34,49 +16,6 @@ test "prints the example's pages, and exits with 1 for its flag" with scenarios 
     }
 
     expect run_command("-", input: transfer.replace("\n", "\r\n")).stdout == transfer_text
-  })
-}
-
-test "--out saves the pages" with scenarios {
-  with_tool(recordings, () => {
-    expect run_command("clean --out old") == CommandResult {}
-    expect read_file("old") == run_command("clean").stdout
-  })
-}
-
-test "whatever fails, the output is the old one or the new one" with scenarios {
-  with_tool(recordings, () => check_all_or_nothing("clean --out old"))
-}
-
-test "a wrong command line overwrites nothing" with scenarios {
-  (arguments, message) = each(
-    ("clean --out ./clean", "--out names the session itself"),
-    ("old --out clean", "old: not a session: line 1: {Problem.bad_header.message}"),
-    ("absent --out clean", "\"absent\": no such file or folder"),
-  )
-
-  with_tool(recordings, () => {
-    expect run_command(arguments)
-      == CommandResult { exit_code: 2, stderr: "recover-forms: {message}\n" }
-    expect read_file("clean") == sign_on + "end session"
-  })
-}
-
-test "a session that's piped in isn't replaced by its own pages" with scenarios {
-  with_tool(recordings, () => {
-    result = run_command("- --out transfer", input: transfer)
-    expect read_file("transfer") == transfer
-    expect result
-      == CommandResult { exit_code: 2, stderr: "recover-forms: --out names a session\n" }
-  })
-}
-
-test "pages whose title is a valid header are kept, like any file that has one" with scenarios {
-  input = "session 1 1 \"session 1 1\"\nend session\n"
-  with_tool([], () => {
-    expect run_command("- --out pages", input: input) == CommandResult {}
-    expect run_command("- --out pages", input: input)
-      == CommandResult { exit_code: 2, stderr: "recover-forms: --out names a session\n" }
   })
 }
 
@@ -232,26 +171,6 @@ test "the same forms are flagged whether or not their fields are hidden" (genera
       == visible.stdout.lines().filter(line => line.ends_with("FLAGGED"))
     expect hidden.stdout.lines().last() == visible.stdout.lines().last()
     expect hidden.exit_code == visible.exit_code and hidden.stderr == visible.stderr
-  })
-}
-
-test "however a session arrives, --out replaces its earlier pages and never the session" (
-  generated: SecretSession,
-  format: Format,
-) with scenarios {
-  source = each("original", "-")
-  preamble = each("", "\u{feff}# A comment\r\n\r\n")
-  text = preamble + generated.text(none)
-  command = "{source} -f {format.name}"
-  with_tool([], () => {
-    write_file("original", text)
-    refused = run_command("{command} --out ./original", input: text)
-    expect read_file("original") == text and refused.exit_code == 2
-
-    printed = run_command(command, input: text)
-    write_file("pages", printed.stdout + "stale")
-    saved = run_command("{command} --out pages", input: text)
-    expect read_file("pages") == printed.stdout and saved.exit_code == printed.exit_code
   })
 }
 
@@ -443,25 +362,6 @@ test "the JSON keeps the two flags on hidden fields apart" with scenarios {
     }
 
     expect lines[4] == `{"type":"end","forms":3,"flagged":2,"is_complete":true,"damage":null}`
-  })
-}
-
-test "--out doesn't replace a session that isn't being read" with scenarios {
-  (arguments, path, contents): (Str, Str, Text) = each(
-    ("search --out in/a.session in/b.session", "in/a.session", till(1)),
-    (
-      "in/b.session --out tape-12.log",
-      "tape-12.log",
-      "# Tape 12\n" + till(1).trim_suffix("end session\n"),
-    ),
-  )
-
-  with_tool([], () => {
-    write_file("in/b.session", till(2))
-    write_file(path, contents)
-    result = run_command(arguments)
-    expect read_file(path) == contents
-    expect result.exit_code == 2 and result.stdout == "" and result.stderr.contains("--out")
   })
 }
 

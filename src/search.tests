@@ -1,58 +1,11 @@
 // These tests run searches through the real main, on a simulated machine.
 import json
-import server/scenarios {
-  CommandResult, check_all_or_nothing, main_host, read_file, run_command, write_file,
-}
-import ./helpers { JsonForm, make_link, set_mode, with_tool }
-import ./samples { till }
+import server/scenarios { CommandResult, main_host, read_file, run_command, write_file }
+import ./helpers { JsonForm, make_link, run_with_failure, set_mode, with_tool }
+import ./samples { menu, mixed_archive, till, transfer_form }
 import ./terminal_model { SecretSession }
 
-fn transfer(from: Str, reply: Str, entries: [Str]) -> Text {
-  """
-    host erase
-      field protected
-      "From"
-      field input
-      "{from}"
-      at 1 17
-      field protected
-      at 2 1
-      field protected
-      "To"
-      at 2 6
-      field input
-      at 2 17
-      field protected
-    end
-    reply {reply}
-    {entries.join("\n")}
-    end
-
-    """
-}
-
-const torn = "session 2 20 \"Torn\"\n"
-  + transfer("114-20931", "ENTER", [`at 2 7 "207-55810"`])
-  + "reply ENTER\nat 2 7 \"207-55811\"\nat 9 9 \"x\"\nend\nend session\n"
-
-const whole = "session 2 20 \"Whole\"\n"
-  + transfer("300-00001", "ENTER 1998-03-02T09:16:22Z", [`at 2 7 "300-00002"`, `at 1 2 "207-"`])
-  + transfer("300-00001", "ENTER", [`at 2 7 "300-00003"`])
-  + "end session\n"
-
-const menu =
-  "session 1 10\nhost erase\nfield protected \"Menu\"\nend\nreply ENTER\nend\nend session\n"
-
 const opening = "Search results\nA * marks each row in which the clerk entered text on that form.\n"
-
-const mixed_archive: List<(Str, [u8])> = [
-  ("in/a.session", torn),
-  ("in/b.session", "Tape 12 index\n"),
-  ("in/c.session", whole),
-  ("empty/readme.txt", menu),
-  ("menu", menu),
-  ("old", "kept\n"),
-]
 
 // The text pages that a command gives, such as recovering one session, each with the blank line
 // before it.
@@ -125,39 +78,6 @@ test "a search that's refused writes nothing" with scenarios {
     expect result.exit_code == 2 and result.stdout == "" and result.stderr.contains(message)
     expect read_file("old") == "kept\n"
   })
-}
-
-test "--out is never one of the files to search" with scenarios {
-  arguments =
-    each("in --out in/c.session", "menu in/c.session --out ./in/c.session", "old --out old")
-  with_tool(mixed_archive, () => {
-    expect run_command("search {arguments}") == CommandResult {
-      exit_code: 2,
-      stderr: "recover-forms: --out names one of the files to search\n",
-    }
-
-    expect read_file("in/c.session") == whole and read_file("old") == "kept\n"
-  })
-}
-
-test "--out saves a search's results" with scenarios {
-  with_tool(mixed_archive, () => {
-    expect run_command("search menu --out old") == CommandResult {}
-    expect read_file("old") == run_command("search menu").stdout
-  })
-}
-
-// A failed read rightly gives other results, with a gap, so the next test has the disk's errors.
-test "after a crash, a search's output is the old one or the new one" with scenarios {
-  with_tool(mixed_archive, () => check_all_or_nothing("search menu --out old", except: [:error]))
-}
-
-// Makes one disk call fail, after `call` others have passed.
-fn run_with_failure(arguments: Str, call: Int) -> CommandResult {
-  main_host().edit_disk(disk => { disk.failing_calls = [call] })
-  result = run_command(arguments)
-  main_host().edit_disk(disk => { disk.failing_calls = [] })
-  result
 }
 
 test "a failed read is a gap that keeps the earlier forms, and a failed write never is"
@@ -236,8 +156,6 @@ test "a folder that can't be read is one gap, and isn't counted as a file" with 
     ]
 
     expect run_command("search tree/a").exit_code == 3
-    expect run_command("search tree --out tree/a/1.session").exit_code == 2
-    expect read_file("tree/a/1.session") == menu
   })
 }
 
@@ -259,16 +177,13 @@ test "a link that leads out of its PATH is a gap, and another PATH can reach its
   })
 }
 
-test "whichever disk call fails, a search is whole or says that it isn't, and replaces no session"
-    with scenarios {
+test "whichever disk call fails, a search is whole or says that it isn't" with scenarios {
   with_tool([], () => {
     for name in ["a/1", "b"] { write_file("tree/{name}.session", menu) }
     sound = run_command("search tree")
     for call in 0..50 {
       result = run_with_failure("search tree", call)
       expect result == sound or (result.exit_code == 3 and result.stdout.contains("\nINCOMPLETE"))
-      expect run_with_failure("search tree --out tree/a/1.session", call).exit_code == 2
-      expect read_file("tree/a/1.session") == menu
     }
   })
 }
@@ -279,20 +194,20 @@ test "--text finds a value that was entered, and one that was cleared" with scen
       "archive/B.session",
       `session 2 20 "Branch ""B"""`
         + "\n"
-        + transfer("300-00001", "ENTER 1998-03-01T08:00:00Z", [`at 2 7 "300-00002"`])
-        + transfer("300-00001", "ENTER 1998-03-02T09:15:40Z", [`at 2 7 "114-20931"`])
+        + transfer_form("300-00001", "ENTER 1998-03-01T08:00:00Z", [`at 2 7 "300-00002"`])
+        + transfer_form("300-00001", "ENTER 1998-03-02T09:15:40Z", [`at 2 7 "114-20931"`])
         + "end session\n",
     )
     write_file(
       "archive/a/7.session",
       "session 2 20\n"
-        + transfer("114-20931", "PF5 1998-02-27T16:00:00Z", [`at 1 7 ""`])
+        + transfer_form("114-20931", "PF5 1998-02-27T16:00:00Z", [`at 1 7 ""`])
         + "end session\n",
     )
     write_file(
       "archive/c.session",
       "session 2 20 \"Branch C\"\n"
-        + transfer("300-00001", "ENTER", [`at 2 7 "300-00002"`, `at 1 2 "Oops"`])
+        + transfer_form("300-00001", "ENTER", [`at 2 7 "300-00002"`, `at 1 2 "Oops"`])
         + "end session\n",
     )
     write_file("archive/readme.txt", "Not searched: 114-20931\n")

@@ -31,38 +31,6 @@ expect_exit 3 "$PROGRAM" cut --out saved
 grep -q 'Zoë' saved
 grep -q INCOMPLETE saved
 
-# However it arrives, and by whatever name, the session is never overwritten. Other outputs are.
-cp good original
-ln -s good link
-ln good hard_link
-"$PROGRAM" good > pages
-for command in \
-  '"$PROGRAM" good --out "$0"' \
-  '"$PROGRAM" - --out "$0" < good' \
-  '"$PROGRAM" - --out "$0" <> good' \
-  'cat good | "$PROGRAM" - --out "$0"' \
-  'cat good | "$PROGRAM" /dev/stdin --out "$0"'
-do
-  for name in good link hard_link; do
-    expect_exit 2 sh -c "$command" $name
-    diff original $name
-  done
-
-  echo stale > saved
-  expect_exit 0 sh -c "$command" saved
-  diff pages saved
-  expect_exit 0 sh -c "$command" /dev/stdout
-  diff pages out
-done
-
-# Nor is any other session. Standard output isn't replaced, so it may have any name, or none.
-expect_exit 2 "$PROGRAM" cut --out link
-diff original good
-"$PROGRAM" good --out /dev/stdout > printed.session
-diff pages printed.session
-expect_exit 2 "$PROGRAM" good --out printed.session
-{ rm removed; "$PROGRAM" good --out /dev/stdout; } > removed
-
 expect_exit 2 "$PROGRAM" absent
 expect_exit 2 "$PROGRAM" - < /dev/null
 expect_exit 2 "$PROGRAM" good --format pdf

@@ -62,20 +62,7 @@ INCOMPLETE search: files 2, forms 1, matches 1.
 END
 done
 
-# Nor is the output saved through a link that the search wouldn't follow.
-echo kept > tree2/outside
-expect_exit 2 search tree --out tree/relative.session
-[ "$(cat tree2/outside)" = kept ]
-
-# By whatever name, and however it arrives, a file to search is never overwritten.
-for name in in/a.session in/b.session in/c.session elsewhere/linked in/g.session; do
-  expect_exit 2 search shortcut --out $name
-  grep -q -e --out err
-done
-
-cat in/a.session | expect_exit 2 search /dev/stdin --out in/a.session
-cmp original in/a.session
-cmp original elsewhere/linked
+# A pipe that's given as a PATH is read.
 cat in/a.session | expect_exit 0 search /dev/stdin
 expect_outline <<'END'
 Session "/dev/stdin"
