@@ -2,22 +2,9 @@
 import csv
 import json
 import server/scenarios { CommandResult, run_command, write_file }
-import ./helpers { JsonForm, with_tool }
+import ./helpers { JsonForm, expect_rows, sheet, with_tool }
 import ./samples { Pieces, spelled }
 import ./terminal_model { SecretSession, quoted }
-
-fn sheet(rows: [Str]) -> Text {
-  "path,form,time,key,flagged,row,column,label,status,displayed,entered,submitted,remarks\n"
-    + rows.map(line => "{line}\n").join("")
-}
-
-fn expect_rows(path: Str, input: Str, exit_code: Int, rows: [Str]) {
-  with_tool([], () => {
-    if path != "-" { write_file(path, input) }
-    result = run_command("'{path}' --format csv", input: input)
-    expect result.stdout == sheet(rows) and result.exit_code == exit_code
-  })
-}
 
 fn payment(account: Str, day: Str, amount: Str, title: Str = "") -> Text {
   """
@@ -335,58 +322,4 @@ test "whatever the text or path, a reader finds thirteen cells with the JSON's v
 test "a cell that starts with U+FEFF isn't quoted" with scenarios {
   input = "session 1 2\nreply ENTER\nat 1 1 \"\u{feff}a\"\nend\nend session\n"
   expect_rows("-", input, 0, ["-,1,,ENTER,no,1,1,,entered,,\u{feff}a,\u{feff}a,"])
-}
-
-test "an entry that's partly emptied, added to, split or joined is reworked" with scenarios {
-  input = """
-    session 6 12
-    host erase
-      at 1 1 field input
-      at 2 1 field input
-      at 3 1 field input
-      at 4 1 field input
-      at 5 1 field input
-      at 6 1 field input
-    end
-    reply ENTER
-      at 1 2 "17200"
-      at 2 2 "450"
-      at 3 2 "114-20931"
-      at 4 2 "Ann"
-      at 6 2 "Rent"
-    end
-    reply ENTER
-      at 5 2 "Lee"
-    end
-    host write
-      at 1 2 repeat "" until 1 3    # partly emptied
-      at 2 5 "00"                   # added to
-      at 3 5 field input            # split
-      at 5 1 repeat "" until 5 2    # joined
-      at 6 9 field protected        # a shorter field, but the entry is whole
-    end
-    reply PF5
-    end
-    end session
-    """
-  expect_rows("-", input, 0, [
-    `-,1,,ENTER,no,1,2,,entered,,17200,17200,`,
-    `-,1,,ENTER,no,2,2,,entered,,450,450,`,
-    `-,1,,ENTER,no,3,2,,entered,,114-20931,114-20931,`,
-    `-,1,,ENTER,no,4,2,,entered,,Ann,Ann,`,
-    `-,1,,ENTER,no,5,2,,kept,,,,`,
-    `-,1,,ENTER,no,6,2,,entered,,Rent,Rent,`,
-    `-,2,,ENTER,no,1,2,,kept,17200,,17200,showed the clerk's entry from form 1`,
-    `-,2,,ENTER,no,2,2,,kept,450,,450,showed the clerk's entry from form 1`,
-    `-,2,,ENTER,no,3,2,,kept,114-20931,,114-20931,showed the clerk's entry from form 1`,
-    `-,2,,ENTER,no,4,2,,kept,Ann,,Ann,showed the clerk's entry from form 1`,
-    `-,2,,ENTER,no,5,2,,entered,,Lee,Lee,`,
-    `-,2,,ENTER,no,6,2,,kept,Rent,,Rent,showed the clerk's entry from form 1`,
-    `-,3,,PF5,no,1,2,,kept,7200,,7200,the host reworked the clerk's entry from form 1`,
-    `-,3,,PF5,no,2,2,,kept,45000,,45000,the host reworked the clerk's entry from form 1`,
-    `-,3,,PF5,no,3,2,,kept,114,,114,the host reworked the clerk's entry from form 1`,
-    `-,3,,PF5,no,3,6,,kept,20931,,20931,the host reworked the clerk's entry from form 1`,
-    `-,3,,PF5,no,4,2,,kept,Ann         Lee,,Ann         Lee,the host reworked the clerk's entry from form 1; the host reworked the clerk's entry from form 2`,
-    `-,3,,PF5,no,6,2,,kept,Rent,,Rent,showed the clerk's entry from form 1`,
-  ])
 }

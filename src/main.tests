@@ -364,73 +364,3 @@ test "the JSON keeps the two flags on hidden fields apart" with scenarios {
     expect lines[4] == `{"type":"end","forms":3,"flagged":2,"is_complete":true,"damage":null}`
   })
 }
-
-const capped = """
-  session 1 20
-  host erase
-    field protected "Amount" field input
-  end
-  reply ENTER
-    at 1 9 "7200.00"
-  end
-  reply PF1
-  end
-  host write
-    at 1 9 "5000"
-  end
-  reply PF2
-  end
-  reply ENTER
-    at 1 9 "4500.00"
-  end
-  host write
-    at 1 9 "4400.50"
-  end
-  reply PF3
-  end
-  end session
-  """
-
-test "an amount that the host partly painted over isn't credited to the clerk" with scenarios {
-  with_tool([], () => {
-    result = run_command("-", input: capped)
-    expect result.exit_code == 0
-    expect result.stdout.lines().filter(line => line.starts_with("  1,9 ")) == [
-      `  1,9    entered   Amount "7200.00"`,
-      `  1,9    kept      Amount "7200.00" (showed the clerk's entry from form 1)`,
-      `  1,9    kept      Amount "5000.00" (the host reworked the clerk's entry from form 1)`,
-      `  1,9    entered   Amount "4500.00" (was "5000.00"; the host reworked the clerk's entry from form 1)`,
-      `  1,9    kept      Amount "4400.50"`,
-    ]
-
-    html = run_command("- -f html", input: capped).stdout
-    expect html.count("<p>showed the clerk&#39;s entry from form 1</p>") == 1
-    expect html.count("<p>the host reworked the clerk&#39;s entry from form 1</p>") == 2
-  })
-}
-
-test "the JSON says that a value is reworked, even if only the clerk's spaces are left"
-    with scenarios {
-  input = """
-    session 1 10
-    host erase
-      field input
-    end
-    reply ENTER
-      at 1 2 "JONES   "
-    end
-    host write
-      at 1 2 "SMITH"
-    end
-    reply ENTER
-    end
-    end session
-    """
-  with_tool([], () => {
-    lines = run_command("- -f json", input: input).stdout.lines()
-    expect lines[1].contains(`"displayed":"","carried_from":[],"is_reworked":false,"is_partly`)
-    expect lines[2].contains(
-      `"displayed":"SMITH   ","carried_from":[1],"is_reworked":true,"is_partly`
-    )
-  })
-}

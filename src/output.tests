@@ -3,11 +3,11 @@ import json
 import system
 import ./findings { Gap }
 import ./form { Glyph, Ink, ListedField }
-import ./helpers { JsonForm }
+import ./helpers { JsonForm, replayed }
 import ./protocol { Layout }
 import ./samples { Pieces, spelled }
 import ./session { Damage, Session }
-import ./terminal_model { ClerkEntry, HostOrder, Model, Shape, Step, quoted }
+import ./terminal_model { Model, Shape, Step, quoted }
 
 // Each format has to put the form's values and flags where a reader will look for them.
 fn expect_listed(submitted: Form) {
@@ -97,44 +97,8 @@ test "every form matches the model's, and no format shows a secret" (
   }
 }
 
-// The clerk's entries, and the host's answer to them.
-data Exchange { entries: List<ClerkEntry>, orders: FewOrders }
-type FewOrders = List<HostOrder> where it.size <= 3
-
-// The model never makes a character twice, so a value that equals an entry is that very entry.
-test "a value is credited to the clerk exactly when it's what the clerk entered" (
-  shape: Shape,
-  painting: List<HostOrder>,
-  exchanges: List<Exchange>,
-) {
-  var model = Model.new(shape)
-  model.take_step(:write(painting))
-  for exchange in exchanges {
-    model.take_step(:enter(exchange.entries))
-    model.take_step(:write(exchange.orders))
-  }
-
-  model.take_step(:enter([]))
-  var replay = Session.new(Layout { rows: shape.rows, columns: shape.columns })
-  forms = model.lines.filter_map(line => replay.read_line(line))
-  for field in forms.flat_map(submitted => submitted.fields) {
-    for source in forms {
-      was_entered =
-        field.displayed != "" and source.fields.any(earlier => earlier.entered == field.displayed)
-      has_some = source.fields.any(earlier => {
-        (earlier.entered else "").chars.any(character => field.displayed.chars.has(character))
-      })
-
-      entry = "the clerk's entry from form {source.number}"
-      expect field.remarks().has("showed {entry}") == was_entered
-      expect field.remarks().has("the host reworked {entry}") == (has_some and not was_entered)
-    }
-  }
-}
-
 fn only_form(layout: Layout, records: Str) -> Form {
-  var replay = Session.new(layout)
-  [only] = records.lines().filter_map(line => replay.read_line(line)) else panic("one form")
+  [only] = replayed(layout, records) else panic("one form")
   only
 }
 

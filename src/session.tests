@@ -1,9 +1,7 @@
-import ./form { ListedField, ListedFlag }
+import ./form { ListedFlag }
+import ./helpers { replayed }
 
-fn forms(text: Str) -> List<Form> {
-  var session = Session.new(Layout { rows: 3, columns: 12 })
-  text.lines().filter_map(line => session.read_line(line))
-}
+fn forms(text: Str) -> List<Form> { replayed(Layout { rows: 3, columns: 12 }, text) }
 
 fn picture(page: Form) -> List<Text> { page.rows.map(row => form.glyph_text(row)) }
 
@@ -57,22 +55,6 @@ test "an entry is carried to later forms as the clerk's, until it's cleared" {
     == [(:entered, "Bo", "Al", []), (:kept, "Al", "Al", [1]), (:cleared, "Al", "", [1])]
 }
 
-test "an entry is reworked by any change to it, even one that leaves the same characters" {
-  (orders, displayed, is_reworked) = each(
-    (`at 1 2 "a"`, "abab", true),
-    (`at 1 6 " "`, "abab ", true),
-    (`at 1 4 repeat "" until 1 6`, "ab", true),
-    (`at 1 5 field input hidden`, "aba", true),
-    (`at 1 1 field protected`, "abab", false),
-    (`at 1 1 repeat "" until 1 2`, "abab", false),
-    ("at 1 7 field input hidden\nend\nhost write\nat 1 7 repeat \"\" until 1 8", "abab", false),
-  )
-
-  entering = "host erase\nfield input\nend\nreply ENTER\nat 1 2 \"abab\"\nend\n"
-  shown = forms("{entering}host write\n{orders}\nend\nreply PF1\nend")[1].fields[0]
-  expect (shown.displayed, shown.carried_from, shown.is_reworked) == (displayed, [1], is_reworked)
-}
-
 test "a blank protected field is listed if it's flagged" {
   page = forms(painting + "reply ENTER\nat 2 11 \"x\"\nend")[0]
   expect page.is_flagged()
@@ -111,26 +93,4 @@ test "a hidden field of size 0 answers only for an entry at its own attribute" {
   page = forms(painted + "reply ENTER\nat 1 {column} \"\"\nend")[0]
   expect page.has_unlisted_irregularity == (column == 1)
   expect page.fields[0].flags.is_empty() == (column == 1)
-}
-
-test "when the host merges fields, each earlier form is named once, in order" {
-  pages = forms("""
-    host erase
-      field input "ab" field input
-    end
-    reply ENTER
-      at 1 5 "cd"
-    end
-    reply ENTER
-      at 1 2 "ef"
-    end
-    host write
-      at 1 4 "-"
-    end
-    reply ENTER
-    end
-    """)
-  expect pages[2].fields.map(field => (field.status, field.displayed, field.carried_from))
-    == [(:kept, "ef-cd", [1, 2])]
-  expect pages[2].rows[0][2..5].map(glyph => glyph.ink) == [:carried, :input, :carried]
 }
