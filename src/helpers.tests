@@ -68,3 +68,26 @@ pub fn replayed(layout: Layout, records: Str) -> List<Form> {
   var replay = Session.new(layout)
   records.lines().filter_map(line => replay.read_line(line))
 }
+
+pub const search_opening =
+  "Search results\nA * marks each row in which the clerk entered text on that form.\n"
+
+// The text pages that a command gives, such as recovering one session, each with the blank line
+// before it.
+pub fn pages(arguments: Str) -> List<Text> {
+  printed = run_command(arguments).stdout
+  printed.split_text("\n\n").filter(part => part.starts_with("Form ")).map(page => "\n{page}\n")
+}
+
+// Searching this session, whose title is "T" and which has no flags, has to give just these forms.
+pub fn expect_matches(session: Str, conditions: Str, numbers: [Int]) {
+  with_tool([], () => {
+    write_file("one", session)
+    every_page = pages("one")
+    heading = if numbers.is_empty() { "" } else { "\nSession \"one\" \"T\"\n" }
+    expect run_command("search one {conditions}") == CommandResult {
+      stdout: "{search_opening}{heading}{numbers.map(number => every_page[number - 1]).join("")}\n"
+        + "End of search: files 1, forms {every_page.size}, matches {numbers.size}.\n",
+    }
+  })
+}

@@ -1,4 +1,5 @@
-// The sessions and the text that several files of tests use.
+// The sessions, text and search conditions that several files of tests use.
+import ./terminal_model
 
 pub const transfer: Str = embed "../examples/transfer.session"
 
@@ -92,3 +93,25 @@ pub table Piece | text: Str  | html: Str {
 pub type Pieces = List<Piece> where it.size <= 6
 
 pub fn spelled(pieces: Pieces) -> Text { pieces.map(piece => piece.text).join("") }
+
+// A generated session uses each character once, in order, so this picks a piece of its early text.
+pub data Snippet { start: terminal_model.Place, is_pair: Bool }
+
+pub fn Snippet.text(self) -> Text {
+  Text.from_chars(List.filled_by(if @is_pair { 2 } else { 1 }, offset => {
+    Char.of(u32(0x4e00 + @start + offset)) else panic("these are all characters")
+  }))
+}
+
+pub type Filter = text(Snippet) | entered(Snippet) | flagged
+pub type Filters = List<Filter> where it.size <= 2
+
+pub fn as_arguments(filters: [Filter]) -> Text {
+  options = filters.map(filter => match filter {
+    :text(snippet) => "--text {snippet.text()}"
+    :entered(snippet) => "--entered {snippet.text()}"
+    :flagged => "--flagged"
+  })
+
+  options.join(" ")
+}

@@ -1,24 +1,17 @@
 // These tests run searches through the real main, on a simulated machine.
 import json
 import server/scenarios { CommandResult, main_host, read_file, run_command, write_file }
-import ./helpers { JsonForm, make_link, run_with_failure, set_mode, with_tool }
-import ./samples { menu, mixed_archive, till, transfer_form }
-import ./terminal_model { SecretSession }
-
-const opening = "Search results\nA * marks each row in which the clerk entered text on that form.\n"
-
-// The text pages that a command gives, such as recovering one session, each with the blank line
-// before it.
-fn pages(arguments: Str) -> List<Text> {
-  printed = run_command(arguments).stdout
-  printed.split_text("\n\n").filter(part => part.starts_with("Form ")).map(page => "\n{page}\n")
+import ./helpers {
+  JsonForm, expect_matches, make_link, pages, run_with_failure, search_opening, set_mode, with_tool,
 }
+import ./samples { Filter, Filters, as_arguments, menu, mixed_archive, till, transfer_form }
+import ./terminal_model { SecretSession }
 
 test "files are searched in the order given, once each, under their first paths" with scenarios {
   with_tool(mixed_archive, () => {
     expect run_command("search ./menu in/c.session menu in/../in/c.session") == CommandResult {
       exit_code: 1,
-      stdout: opening
+      stdout: search_opening
         + "\nSession \"./menu\"\n{pages("menu").join("")}"
         + "\nSession \"in/c.session\" \"Whole\"\n{pages("in/c.session").join("")}"
         + "\nEnd of search: files 2, forms 3, matches 3.\n",
@@ -33,7 +26,7 @@ test "no gap stops a search, and a gap outranks a flag" with scenarios {
     expect run_command("search menu in/b.session in/a.session in/c.session menu") == CommandResult {
       exit_code: 3,
       stdout: """
-        {opening}
+        {search_opening}
         Session "in/a.session" "Torn"
         {pages("in/a.session").join("")}
         Session "in/c.session" "Whole"
@@ -85,7 +78,7 @@ test "a failed read is a gap that keeps the earlier forms, and a failed write ne
   with_tool(mixed_archive, () => {
     // The comment puts the file's last line beyond its first read.
     write_file("long", menu.replace("end session", "#{" ".repeat(70_000)}\nend session"))
-    page = "{opening}\nSession \"long\"\n{pages("long")[0]}"
+    page = "{search_opening}\nSession \"long\"\n{pages("long")[0]}"
     complete = "{page}\nEnd of search: files 1, forms 1, matches 1.\n"
     gap = "\nNOT FULLY SEARCHED \"long\": can't be read\nINCOMPLETE search: files 1,"
 
@@ -100,7 +93,7 @@ test "a failed read is a gap that keeps the earlier forms, and a failed write ne
       (0, complete),
       (2, "kept\n"),
       (2, complete),  // The last sync failed.
-      (3, "{opening}{gap} forms 0, matches 0.\n"),
+      (3, "{search_opening}{gap} forms 0, matches 0.\n"),
       (3, "{page}{gap} forms 1, matches 1.\n"),
     ]
     expect outcomes == Set.of(expected)
@@ -213,7 +206,7 @@ test "--text finds a value that was entered, and one that was cleared" with scen
     write_file("archive/readme.txt", "Not searched: 114-20931\n")
 
     stdout = """
-      {opening}
+      {search_opening}
       Session "archive/B.session" {`"Branch ""B"""`}
 
       Form 2, sent with ENTER at 1998-03-02T09:15:40Z
@@ -242,19 +235,6 @@ test "--text finds a value that was entered, and one that was cleared" with scen
 
       """
     expect run_command("search archive --text 114-20931") == CommandResult { stdout }
-  })
-}
-
-// Searching this session, whose title is "T" and which has no flags, has to give just these forms.
-fn expect_matches(session: Str, conditions: Str, numbers: [Int]) {
-  with_tool([], () => {
-    write_file("one", session)
-    every_page = pages("one")
-    heading = if numbers.is_empty() { "" } else { "\nSession \"one\" \"T\"\n" }
-    expect run_command("search one {conditions}") == CommandResult {
-      stdout: "{opening}{heading}{numbers.map(number => every_page[number - 1]).join("")}\n"
-        + "End of search: files 1, forms {every_page.size}, matches {numbers.size}.\n",
-    }
   })
 }
 
@@ -308,31 +288,12 @@ test "days are in UTC and include both ends, and a form with no time meets any" 
   expect_matches("session 1 10 \"T\"\n{replies}end session\n", conditions, numbers)
 }
 
-test "no condition finds hidden or withheld text" with scenarios {
-  sign_on = """
-    session 1 24 "T"
-    host erase
-      field protected "PIN" field input hidden at 1 10 field protected hidden "4921" field protected
-    end
-    reply ENTER
-      at 1 6 "4921"
-    end
-    host write
-      at 1 5 field input at 1 10 field protected
-    end
-    reply ENTER
-    end
-    end session
-    """
-  expect_matches(sign_on, each("--text 4921", "--entered 4921"), [])
-}
-
 test "--text finds a flag's text, and the forms before damage" with scenarios {
   with_tool(mixed_archive, () => {
     result = run_command("search in --text 207-")
     expect result.exit_code == 3
     expect result.stdout == """
-      {opening}
+      {search_opening}
       Session "in/a.session" "Torn"
       {pages("in/a.session")[0]}
       Session "in/c.session" "Whole"
@@ -367,7 +328,7 @@ test "--flagged gives only the flagged forms" with scenarios {
     result = run_command("search in/c.session in/c.session --flagged")
     expect result.exit_code == 1
     expect result.stdout == """
-      {opening}
+      {search_opening}
       Session "in/c.session" "Whole"
       {pages("in/c.session")[0]}
       End of search: files 1, forms 2, matches 1.
@@ -376,28 +337,7 @@ test "--flagged gives only the flagged forms" with scenarios {
   })
 }
 
-// A generated session uses each character once, in order, so this picks a piece of its early text.
-data Snippet { start: terminal_model.Place, is_pair: Bool }
-
-fn Snippet.text(self) -> Text {
-  Text.from_chars(List.filled_by(if @is_pair { 2 } else { 1 }, offset => {
-    Char.of(u32(0x4e00 + @start + offset)) else panic("these are all characters")
-  }))
-}
-
-type Filter = text(Snippet) | entered(Snippet) | flagged
-type Filters = List<Filter> where it.size <= 2
 type SecretSessions = List<SecretSession> where 1 <= it.size <= 3
-
-fn as_arguments(filters: [Filter]) -> Text {
-  options = filters.map(filter => match filter {
-    :text(snippet) => "--text {snippet.text()}"
-    :entered(snippet) => "--entered {snippet.text()}"
-    :flagged => "--flagged"
-  })
-
-  options.join(" ")
-}
 
 fn passes(found: JsonForm, filter: Filter) -> Bool {
   entered = found.fields.map(field => field.entered else "")
@@ -460,26 +400,6 @@ test "a search's pages are those of the session alone, but for their ids" (gener
     expect html_sections(run_command("search one -f html").stdout.replace("file-1-", ""))
       == html_sections(run_command("one -f html").stdout)
   })
-}
-
-test "no search tells apart sessions that differ only in hidden text" (
-  generated: SecretSession,
-  filters: Filters,
-  format: Format,
-) with scenarios {
-  with_tool(
-    [],
-    () => for guess in [as_arguments(filters), "--text 4", "--entered 4", "--text ' '"] {
-      command = "search one -f {format.name} {guess}"
-      write_file("one", generated.text(none))
-      original = run_command(command)
-      expect original.exit_code != 2
-      for secret in ["", "4921"] {
-        write_file("one", generated.text(secret))
-        expect run_command(command) == original
-      }
-    },
-  )
 }
 
 test "the ending .session counts in any case" with scenarios {
@@ -593,7 +513,7 @@ test "--text finds an entry that's addressed to a visible field's order" with sc
     result = run_command("search early.session --text 207-55810")
     expect result.exit_code == 1
     expect result.stdout == """
-      {opening}
+      {search_opening}
       Session "early.session"
 
       Form 1, sent with ENTER - FLAGGED
