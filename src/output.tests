@@ -1,11 +1,12 @@
-// Replays generated sessions, from their text, beside a plain model of a terminal.
+// Tests the text, HTML and JSON. Generated sessions are replayed beside a model of a terminal.
 import json
 import system
+import server/scenarios { run_command }
 import ./findings { Gap }
 import ./form { Glyph, Ink, ListedField }
-import ./helpers { JsonForm, replayed }
+import ./helpers { JsonForm, replayed, with_tool }
 import ./protocol { Layout }
-import ./samples { Pieces, spelled }
+import ./samples { Pieces, recordings, spelled }
 import ./session { Damage, Session }
 import ./terminal_model { Model, Shape, Step, quoted }
 
@@ -168,6 +169,83 @@ test "whatever is on the screen, each format's list gives back a field's exact v
     == (spelled(displayed), entered.map(spelled), value)
   is_blank = label.all(piece => piece is :space | :order_mark)
   expect (decoded.label else "") == if is_blank { "" } else { spelled(label).trim() }
+}
+
+test "the HTML marks who wrote what, and lists a wrapped value whole" with scenarios {
+  with_tool(recordings, () => {
+    html = run_command("transfer --format html").stdout
+    expect html.contains("From       <span class='input'>114-20931  </span>")
+    expect html.contains("<span class='entered'>7200.00</span>")
+    expect html.contains("<span class='carried'>7200.00</span>")
+    expect html.contains("<code class='entered'>Deposit for 12 Quayside Terrace</code>")
+    expect html.contains("<td>cleared</td>\n<td><code>SAME DAY</code></td>")
+    expect html.contains("FLAG: <code>Daily limit 9000.00</code> at 7,4")
+    expect html.count("FLAGGED") == 1 and html.ends_with("3 forms, 1 flagged.</p>\n")
+  })
+}
+
+test "a session can't put markup in the HTML" with scenarios {
+  input = """
+    session 1 20 "<b>"
+    host erase
+      field protected "<b>" field input "<b>"
+    end
+    reply ENTER
+      at 1 2 "<b>" at 1 6 "<b>"
+    end
+    """
+  with_tool([], () => {
+    html = run_command("- -f html", input: input).stdout
+    expect not html.contains("<b>") and html.count("&lt;b&gt;") == 9
+    expect html.contains("<p class='damaged'>INCOMPLETE")
+  })
+}
+
+test "the JSON tells an unreturned field from a cleared one, and says if it's incomplete"
+    with scenarios {
+  input = """
+    session 1 6
+    host erase
+      field input "a" field input "b" field protected "c"
+    end
+    reply PF2
+      at 1 4 "" at 1 6 "d"
+    end
+    """
+  expected: List<Text> = [
+    `{"type":"session","title":null,"rows":1,"columns":6}`,
+    `{"type":"form","number":1,"key":"PF2","time":null,"is_flagged":true,`
+      + `"wrote_unlisted_field":false,"has_unlisted_irregularity":false,`
+      + `"screen":[" a   c"],"fields":[`
+      + `{"row":1,"column":2,"size":1,"wraps":false,"label":null,"status":"kept","displayed":"a",`
+      + `"carried_from":[],"is_reworked":false,"is_partly_withheld":false,"entered":null,"submitted":"a","flags":[]},`
+      + `{"row":1,"column":4,"size":1,"wraps":false,"label":null,"status":"cleared","displayed":"b",`
+      + `"carried_from":[],"is_reworked":false,"is_partly_withheld":false,"entered":"","submitted":"","flags":[]},`
+      + `{"row":1,"column":6,"size":1,"wraps":false,"label":null,"status":"displayed","displayed":"c",`
+      + `"carried_from":[],"is_reworked":false,"is_partly_withheld":false,"entered":null,"submitted":"c",`
+      + `"flags":[{"kind":"protected_write","row":1,"column":6,"text":"d"}]}]}`,
+    `{"type":"end","forms":1,"flagged":1,"is_complete":false,`
+      + `"damage":"line 8: the file ends before `
+      + "`end session`"
+      + `"}`,
+  ]
+  with_tool([], () => {
+    expect run_command("- -f json", input: input).stdout == expected.join("\n") + "\n"
+  })
+}
+
+test "the JSON of a whole session has its title and times, and says that it's complete"
+    with scenarios {
+  with_tool(recordings, () => {
+    lines = run_command("transfer -f json").stdout.lines().map(line => "{line}")
+    expect lines.size == 5
+    expect lines[0]
+      == `{"type":"session","title":"Harbour Savings, branch 114, terminal 7","rows":10,"columns":52}`
+    expect lines[3].starts_with(
+      `{"type":"form","number":3,"key":"PF5","time":"1998-03-02T09:16:22Z",`
+    )
+    expect lines[4] == `{"type":"end","forms":3,"flagged":1,"is_complete":true,"damage":null}`
+  })
 }
 
 test "a search names a session by its path, and by its title if it has one" {

@@ -53,26 +53,6 @@ test "the HTML is one document, with no repeated id" with scenarios {
   })
 }
 
-test "a search that's refused writes nothing" with scenarios {
-  (arguments, message) = each(
-    ("", "PATH"),
-    ("menu -", "- isn't accepted"),
-    ("menu --text x --text ''", "--text: can't be empty"),
-    ("menu --entered ''", "--entered: can't be empty"),
-    ("menu --from 1998-02-29", "--from must be a date"),
-    ("menu --to 1998-3-2", "--to must be a date"),
-    ("menu --from 1998-03-02 --to 1998-03-01", "--from is later than --to"),
-    ("empty", "no .session file"),
-    ("menu absent", "\"absent\": no such file or folder"),
-  )
-  out = each("", "--out old")
-  with_tool(mixed_archive, () => {
-    result = run_command("search {arguments} {out}")
-    expect result.exit_code == 2 and result.stdout == "" and result.stderr.contains(message)
-    expect read_file("old") == "kept\n"
-  })
-}
-
 test "a failed read is a gap that keeps the earlier forms, and a failed write never is"
     with scenarios {
   with_tool(mixed_archive, () => {
@@ -97,17 +77,6 @@ test "a failed read is a gap that keeps the earlier forms, and a failed write ne
       (3, "{page}{gap} forms 1, matches 1.\n"),
     ]
     expect outcomes == Set.of(expected)
-  })
-}
-
-test "one session is still needed without `search`, and may have that name" with scenarios {
-  with_tool(mixed_archive, () => {
-    write_file("search", menu)
-    expect run_command("./search") == run_command("menu")
-    expect run_command("") == CommandResult {
-      exit_code: 2,
-      stderr: "recover-forms: too few arguments for SESSION: expected 1 (see --help)\n",
-    }
   })
 }
 

@@ -1,7 +1,72 @@
-// These tests change a session before each file operation of the real main, on a simulated machine.
+// Tests what a run gives if its session is damaged, or changes while it's read.
+import csv
 import sim
 import server/scenarios { CommandResult, read_file, remove_file, run_command, write_file }
 import ./helpers { with_tool }
+import ./output { Format }
+import ./samples { recordings, sign_on, transfer }
+
+test "damage keeps the earlier forms, and is located without being quoted" with scenarios {
+  with_tool(recordings, () => {
+    result = run_command("-", input: sign_on + "reply ENTER\nat 1 6 \"4921\nend\nreply PF1\nend\n")
+    expect result.exit_code == 3
+    expect result.stderr == "recover-forms: -: line 9: a quotation mark isn't closed\n"
+    expect result.stdout == run_command("clean").stdout.replace(
+      "End of session:",
+      "INCOMPLETE: the session is damaged at line 9: a quotation mark isn't closed. Recovered before that:",
+    )
+  })
+}
+
+test "a session that's cut anywhere is never taken as complete" with scenarios {
+  whole = sign_on + "end session"
+  with_tool(
+    [],
+    () => for size in "session 1 1".size..whole.size {
+      result = run_command("-", input: whole[..size])
+      expect result.exit_code == 3 and result.stdout.contains("INCOMPLETE")
+      expect result.stdout.contains("Form 1") == (size >= sign_on.size - 1)
+      expect not (result.stdout + result.stderr).contains("49")
+    },
+  )
+}
+
+fn count_forms(printed: Str, format: Format) -> Int {
+  match format {
+    :text | :html => printed.count("sent with")
+    :json => printed.count(`"type":"form"`)
+    :csv => Set.of(csv.rows(printed, ',')[1..].map(row => row[1])).count(number => number != "")
+  }
+}
+
+test "damage at any line gives the earlier forms, and outranks a flag" (format: Format)
+    with scenarios {
+  lines = transfer.lines().map(line => "{line}\n")
+  with_tool(
+    [],
+    () => for count in 2..=lines.size {
+      earlier = lines[..count].join("")
+      input = earlier + "\"tulip\n" + lines[count..].join("")
+      result = run_command("- -f {format.name}", input: input)
+      damage = "line {count + 1}: a quotation mark isn't closed"
+      expect result.exit_code == 3 and result.stderr == "recover-forms: -: {damage}\n"
+      escaped = damage.replace("'", if format is :html { "&#39;" } else { "'" })
+      expect result.stdout.lines().last()?.contains(escaped) == true
+      expect not result.stdout.contains("tulip")
+
+      replies = earlier.split_text("\nreply ").list()[1..].count(rest => rest.contains("\nend\n"))
+      expect count_forms(result.stdout, format) == replies
+    },
+  )
+}
+
+test "a character outside ASCII that isn't quoted is damage like any other" with scenarios {
+  with_tool([], () => {
+    result = run_command("-", input: sign_on + "reply ENTER\nat 1 6 Zoë\nend\nend session\n")
+    expect result.exit_code == 3 and result.stdout.contains("Recovered before that: 1 form")
+    expect result.stderr == "recover-forms: -: line 9: {Problem.bad_entry.message}\n"
+  })
+}
 
 // The comments spread it over several reads. Any splice of two of these would be a valid session.
 fn sample(title: Str, attribute: Str, entry: Str) -> Text {
@@ -36,6 +101,7 @@ fn Run.expect_failed_read(self, whole: Run, is_search: Bool) {
   }
 }
 
+// This changes the session before each file operation in turn.
 test "whenever a session changes, a run gives just one version of it, or is a failed read"
     with scenarios {
   command = each("a", "a --out saved", "search a", "search a --out saved")
