@@ -3,7 +3,7 @@ import csv
 import json
 import server/scenarios { CommandResult, run_command, write_file }
 import ./helpers { JsonForm, expect_rows, sheet, with_tool }
-import ./samples { Pieces, spelled }
+import ./samples { Pieces, spelled, tills_with_gaps }
 import ./terminal_model { SecretSession, quoted }
 
 fn payment(account: Str, day: Str, amount: Str, title: Str = "") -> Text {
@@ -220,6 +220,21 @@ test "a search's gaps have a row each, after its matches" with scenarios {
       ]),
       stderr: "recover-forms: search: gaps: 2\n",
     }
+  })
+}
+
+test "a gap doesn't come between the rows of two sessions" with scenarios {
+  stdout = sheet([
+    `in/b.session,1,,ENTER,no,1,2,,displayed,Amount,,Amount,`,
+    `in/b.session,1,,ENTER,no,1,9,Amount,entered,,20.00,20.00,`,
+    `in/c.session,1,,ENTER,no,1,2,,displayed,Amount,,Amount,`,
+    `in/c.session,1,,ENTER,no,1,9,Amount,entered,,"1,300.00","1,300.00",`,
+    `in/a.session,,,,,,,,,,,,NOT FULLY SEARCHED: not a session`,
+    `in/b.session,,,,,,,,,,,,"NOT FULLY SEARCHED: line 8: expected ENTER, CLEAR, PF1 to PF24 or PA1 to PA3"`,
+  ])
+  with_tool(tills_with_gaps, () => {
+    result = run_command("search in --format csv")
+    expect result.stdout == stdout and result.exit_code == 3
   })
 }
 

@@ -2,7 +2,7 @@
 import server/scenarios {
   CommandResult, check_all_or_nothing, main_host, read_file, run_command, write_file,
 }
-import ./helpers { make_link, run_with_failure, set_mode, with_tool }
+import ./helpers { make_link, pages, run_with_failure, set_mode, with_tool }
 import ./output { Format }
 import ./samples { intact, menu, mixed_archive, recordings, sign_on, till, transfer }
 import ./terminal_model { SecretSession }
@@ -55,6 +55,43 @@ test "a wrong command line overwrites nothing" with scenarios {
     expect run_command(arguments)
       == CommandResult { exit_code: 2, stderr: "recover-forms: {message}\n" }
     expect read_file("clean") == sign_on + "end session"
+  })
+}
+
+test "where several refusals apply, the first is given, and every file is left as it was"
+    with scenarios {
+  index = "Tape 12 index\n"
+  files: List<(Str, [u8])> = [
+    ("a.session", till(1)),
+    ("b.session", till(2)),
+    ("locked.session", till(3)),
+    ("index.SESSION", index),
+    ("empty/index", index),
+  ]
+  (arguments, message): (Str, Text) = each(
+    ("absent --out b.session", "\"absent\": no such file or folder"),
+    ("search empty --out b.session", "there's no .session file to search"),
+    ("a.session --out ./a.session", "--out names the session itself"),
+    ("index.SESSION --out index.SESSION", "--out names the session itself"),
+    ("search a.session --out a.session", "--out names one of the files to search"),
+    ("search locked.session --out locked.session", "--out names one of the files to search"),
+    (
+      "index.SESSION --out b.session",
+      "index.SESSION: not a session: line 1: {Problem.bad_header.message}",
+    ),
+    ("a.session --out b.session", "--out names a session"),
+    (
+      "a.session --out locked.session",
+      "--out names a file that can't be read, which may be a session",
+    ),
+    ("a.session --out index.SESSION", "--out names a file whose name ends in .session"),
+  )
+
+  with_tool(files, () => {
+    set_mode("locked.session", 0o200)
+    expect run_command(arguments)
+      == CommandResult { exit_code: 2, stderr: "recover-forms: {message}\n" }
+    for (path, contents) in files { expect read_file(path)?.bytes == contents }
   })
 }
 

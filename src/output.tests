@@ -184,6 +184,30 @@ test "the HTML marks who wrote what, and lists a wrapped value whole" with scena
   })
 }
 
+const fees_html: Str = embed "golden/fees.html"
+
+test "the HTML of a flagged session is exactly as expected" with scenarios {
+  input = """
+    session 1 20 "Fees & <dues>"
+    host erase
+      field protected "To" field input at 1 12 field input hidden at 1 16 field protected "Max"
+    end
+    reply ENTER 1998-03-02T09:15:40Z
+      at 1 5 "A&B"
+      at 1 13 "492"
+    end
+    reply PF5
+      at 1 17 "<9>"
+      at 1 13 "4921"
+    end
+    end session
+    """
+  with_tool([], () => {
+    result = run_command("- --format html", input: input)
+    expect result.stdout == fees_html and result.exit_code == 1
+  })
+}
+
 test "a session can't put markup in the HTML" with scenarios {
   input = """
     session 1 20 "<b>"

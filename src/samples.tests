@@ -23,9 +23,16 @@ pub const recordings: List<(Str, [u8])> = [
 
 // A whole session with one form, on which the clerk enters ten times the till's number.
 pub fn till(number: Int) -> Text {
-  "session 1 20 \"Till {number}\"\nhost erase\nfield protected \"Amount\" field input\nend\n"
+  "session 1 16 \"Till {number}\"\nhost erase\nfield protected \"Amount\" field input\nend\n"
     + "reply ENTER\nat 1 9 \"{number}0.00\"\nend\nend session\n"
 }
+
+// The first isn't a session, and the second is damaged after its one form.
+pub const tills_with_gaps: List<(Str, [u8])> = [
+  ("in/a.session", "Tape 12 index\n"),
+  ("in/b.session", till(2).replace("end session", "reply PF25\nend\nend session")),
+  ("in/c.session", till(3).replace("30.00", "1,300.00")),
+]
 
 pub fn transfer_form(from: Str, reply: Str, entries: [Str]) -> Text {
   """

@@ -2,7 +2,7 @@
 import json
 import server/scenarios { CommandResult, main_host, read_file, run_command, write_file }
 import ./helpers { JsonForm, pages, run_with_failure, search_opening, with_tool }
-import ./samples { Filter, Filters, as_arguments, menu, mixed_archive }
+import ./samples { Filter, Filters, as_arguments, menu, mixed_archive, tills_with_gaps }
 import ./terminal_model { SecretSession }
 
 test "no gap stops a search, and a gap outranks a flag" with scenarios {
@@ -35,6 +35,15 @@ test "the HTML is one document, with no repeated id" with scenarios {
     expect html.contains("Session &quot;in/c.session&quot; &quot;Whole&quot;")
     expect html.split_text(` id="`).list()[1..].map(rest => rest.cut('"').0)
       == ["file-1-form-1", "file-2-form-1", "file-2-form-2"]
+  })
+}
+
+const tills_html: Str = embed "golden/tills.html"
+
+test "the HTML has each session with its matches, and then the gaps" with scenarios {
+  with_tool(tills_with_gaps, () => {
+    result = run_command("search in --entered .00 --format html")
+    expect result.stdout == tills_html and result.exit_code == 3
   })
 }
 

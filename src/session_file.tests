@@ -2,7 +2,7 @@
 import csv
 import sim
 import server/scenarios { CommandResult, read_file, remove_file, run_command, write_file }
-import ./helpers { with_tool }
+import ./helpers { expect_rows, with_tool }
 import ./output { Format }
 import ./samples { recordings, sign_on, transfer }
 
@@ -65,6 +65,121 @@ test "a character outside ASCII that isn't quoted is damage like any other" with
     result = run_command("-", input: sign_on + "reply ENTER\nat 1 6 Zoë\nend\nend session\n")
     expect result.exit_code == 3 and result.stdout.contains("Recovered before that: 1 form")
     expect result.stderr == "recover-forms: -: line 9: {Problem.bad_entry.message}\n"
+  })
+}
+
+test "the pages before an unclosed quotation mark are whole, whatever their keys" with scenarios {
+  input = """
+    session 2 12
+    host erase
+      field protected "PIN" field input hidden "0000" field protected
+      at 2 1 field protected repeat "-" until 1 1
+    end
+    host write
+      at 1 5 field input "ok"
+    end
+    reply PA1
+    end
+    reply CLEAR
+    end
+    reply ENTER
+      at 1 1 "MENU"
+    end
+    reply ENTER
+      at 1 1 "4921
+    end
+    end session
+    """
+  with_tool([], () => {
+    result = run_command("-", input: input)
+    expect result.exit_code == 3
+    expect result.stdout == """
+      Terminal session
+      A * marks each row in which the clerk entered text on that form.
+
+      Form 1, sent with PA1
+          +------------+
+        1 | PIN ok     |
+        2 | -----------|
+          +------------+
+        1,2    displayed "PIN"
+        1,6    kept      PIN "ok" (some of what it displayed is withheld)
+        2,2    displayed "-----------"
+
+      Form 2, sent with CLEAR
+          +------------+
+        1 | PIN ok     |
+        2 | -----------|
+          +------------+
+        1,2    displayed "PIN"
+        1,6    kept      PIN "ok" (some of what it displayed is withheld)
+        2,2    displayed "-----------"
+
+      Form 3, sent with ENTER
+          +------------+
+        1*|MENU        |
+        2 |            |
+          +------------+
+        1,1    entered   "MENU"
+
+      INCOMPLETE: the session is damaged at line 17: a quotation mark isn't closed. Recovered before that: 3 forms, 0 flagged.
+
+      """
+  })
+}
+
+const unfinished = """
+  session 1 16 "Till 7"
+  host erase
+    field protected "Amount" field input
+  end
+  reply ENTER
+    at 1 9 "70.00"
+  end
+  reply PF1
+    at 1 2 "Credit"
+  end
+
+  """
+
+test "the CSV of an unfinished session has its forms and flags, and then the damage"
+    with scenarios {
+  expect_rows("cut.session", unfinished, 3, [
+    `cut.session,1,,ENTER,no,1,2,,displayed,Amount,,Amount,`,
+    `cut.session,1,,ENTER,no,1,9,Amount,entered,,70.00,70.00,`,
+    `cut.session,2,,PF1,yes,1,2,,displayed,Amount,,Amount,"FLAG: ""Credit"" at 1,2: the reply wrote into this protected field, which was left as it was"`,
+    `cut.session,2,,PF1,yes,1,9,Amount,kept,70.00,,70.00,showed the clerk's entry from form 1`,
+    "cut.session,,,,,,,,,,,,INCOMPLETE: the session is damaged at line 11: the file ends before `end session`",
+  ])
+}
+
+test "the JSON of an unfinished session has its forms and flags, and then the damage"
+    with scenarios {
+  expected: List<Text> = [
+    `{"type":"session","title":"Till 7","rows":1,"columns":16}`,
+    `{"type":"form","number":1,"key":"ENTER","time":null,"is_flagged":false,`
+      + `"wrote_unlisted_field":false,"has_unlisted_irregularity":false,`
+      + `"screen":[" Amount 70.00   "],"fields":[{"row":1,"column":2,"size":6,"wraps":false,`
+      + `"label":null,"status":"displayed","displayed":"Amount","carried_from":[],`
+      + `"is_reworked":false,"is_partly_withheld":false,"entered":null,"submitted":"Amount",`
+      + `"flags":[]},{"row":1,"column":9,"size":8,"wraps":false,"label":"Amount",`
+      + `"status":"entered","displayed":"","carried_from":[],"is_reworked":false,`
+      + `"is_partly_withheld":false,"entered":"70.00","submitted":"70.00","flags":[]}]}`,
+    `{"type":"form","number":2,"key":"PF1","time":null,"is_flagged":true,`
+      + `"wrote_unlisted_field":false,"has_unlisted_irregularity":false,`
+      + `"screen":[" Amount 70.00   "],"fields":[{"row":1,"column":2,"size":6,"wraps":false,`
+      + `"label":null,"status":"displayed","displayed":"Amount","carried_from":[],`
+      + `"is_reworked":false,"is_partly_withheld":false,"entered":null,"submitted":"Amount",`
+      + `"flags":[{"kind":"protected_write","row":1,"column":2,"text":"Credit"}]},{"row":1,`
+      + `"column":9,"size":8,"wraps":false,"label":"Amount","status":"kept","displayed":"70.00",`
+      + `"carried_from":[1],"is_reworked":false,"is_partly_withheld":false,"entered":null,`
+      + `"submitted":"70.00","flags":[]}]}`,
+    `{"type":"end","forms":2,"flagged":1,"is_complete":false,"damage":"`
+      + "line 11: the file ends before `end session`\"}",
+  ]
+  with_tool([("cut.session", unfinished)], () => {
+    result = run_command("cut.session --format json")
+    expect result.stdout == expected.join("\n") + "\n" and result.exit_code == 3
   })
 }
 

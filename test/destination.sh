@@ -38,6 +38,15 @@ diff pages printed.session
 expect_exit 2 "$PROGRAM" good --out printed.session
 { rm removed; "$PROGRAM" good --out /dev/stdout; } > removed
 
+# A descriptor is refused if its file is a session, or is being read.
+for descriptor in /dev/stdout /dev/fd/1; do
+  expect_exit 2 sh -c '"$PROGRAM" cut --out "$0" >> good' $descriptor
+  grep -q 'names a session$' err
+  expect_exit 2 sh -c '"$PROGRAM" good --out "$0" >> good' $descriptor
+  grep -q 'names the session itself$' err
+  diff original good
+done
+
 mkdir in elsewhere tree tree2
 for name in in/a.session elsewhere/linked tree/inside.session; do cp original $name; done
 ln -s a.session in/b.session
