@@ -2,8 +2,9 @@
 import server/scenarios {
   CommandResult, check_all_or_nothing, main_host, read_file, run_command, write_file,
 }
-import ./helpers { make_link, pages, run_with_failure, set_mode, with_tool }
+import ./helpers { make_link, run_with_failure, set_mode, with_tool }
 import ./output { Format }
+import ./problem { Problem }
 import ./samples { intact, menu, mixed_archive, recordings, sign_on, till, transfer }
 import ./terminal_model { SecretSession }
 

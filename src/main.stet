@@ -2,7 +2,7 @@ import cli
 import io
 import ./archive { Archive }
 import ./conditions { Conditions }
-import ./destination { Protected }
+import ./destination { Destination, Refusal }
 import ./output { Format }
 import ./problem { Problem }
 import ./protocol { Header }
@@ -27,12 +27,6 @@ Options is cli.Cli {
   session as "SESSION", format as "-f --format", out as "-o --out FILE", command as "COMMAND"
 }
 
-table Refusal             | message: Literal {
-  would_overwrite_session | "--out names the session itself"
-  would_overwrite_archive | "--out names one of the files to search"
-  nothing_to_search       | "there's no .session file to search"
-}
-
 fn write_forms(
   edit lines: Lines,
   header: Header,
@@ -46,23 +40,12 @@ fn write_forms(
   ending
 }
 
-// Refuses a session that the output would replace, even if it's redirected to standard input.
-fn open_session(source: Path?, target: Path?) -> Lines {
-  opened: io.File? = if source is some(path) { io.open(path) } else { io.open_stdin() }
-  file = take opened else return Lines.new(none)
-  if target is some(path) {
-    found = io.stat(path) catch _ { fail Protected.unreadable }
-    if found is some(existing) and existing.is_same_file(file.stat()) {
-      fail Refusal.would_overwrite_session
-    }
-  }
+fn recover(source: cli.FileOrDash, format: Format, out: Path?) -> u8 {
+  file: io.File? = if source.path() is some(path) { io.open(path) } else { io.open_stdin() }
+  target = Destination.for_session(out, file)
 
-  Lines.new(file)
-}
-
-fn recover(source: cli.FileOrDash, format: Format, target: Path?) -> u8 {
-  // The header comes first, so that naming the wrong file leaves the output untouched.
-  var lines = open_session(source.path(), target)
+  // The header is read before any writing, so that naming the wrong file leaves --out untouched.
+  var lines = Lines.new(file)
   header = session_file.read_header(edit lines) catch Problem(problem) {
     return io.report(
       2,
@@ -70,8 +53,7 @@ fn recover(source: cli.FileOrDash, format: Format, target: Path?) -> u8 {
     )
   }
 
-  ending =
-    destination.write(target, add => write_forms(edit lines, header, source.text(), format, add))
+  ending = target.write(add => write_forms(edit lines, header, source.text(), format, add))
 
   if ending.damage is some(damage) { return io.report(3, "recover-forms: {source}: {damage}") }
   if ending.flagged > 0 {
@@ -81,17 +63,15 @@ fn recover(source: cli.FileOrDash, format: Format, target: Path?) -> u8 {
   0
 }
 
-fn search_archive(paths: [cli.File], conditions: Conditions, format: Format, target: Path?) -> u8 {
+fn search_archive(paths: [cli.File], conditions: Conditions, format: Format, out: Path?) -> u8 {
   var sessions = Archive.new()
   for given in paths { sessions.add(given.text(), given.path()) }
-  if sessions.items.is_empty() { fail Refusal.nothing_to_search }
-  if target is some(path) {
-    is_searched = sessions.has_file(path) catch _ { fail Protected.unreadable }
-    if is_searched { fail Refusal.would_overwrite_archive }
+  if sessions.items.is_empty() {
+    return io.report(2, "recover-forms: there's no .session file to search")
   }
 
-  found =
-    destination.write(target, add => search.write_results(sessions.items, conditions, format, add))
+  target = Destination.for_search(out, sessions)
+  found = target.write(add => search.write_results(sessions.items, conditions, format, add))
 
   if not found.is_complete() {
     return io.report(3, "recover-forms: search: gaps: {found.gaps.size}")
@@ -105,15 +85,15 @@ fn search_archive(paths: [cli.File], conditions: Conditions, format: Format, tar
 }
 
 fn run(options: Options) -> u8 {
-  target = options.out?.path()
+  out = options.out?.path()
   if options.command is some(:search(paths, conditions)) {
-    return search_archive(paths, conditions, options.format, target)
+    return search_archive(paths, conditions, options.format, out)
   }
 
   source = options.session else return cli.report(
     cli.invalid("recover-forms", "too few arguments for SESSION: expected 1")
   )
-  recover(source, options.format, target)
+  recover(source, options.format, out)
 }
 
 fn main() -> u8 {
@@ -121,7 +101,6 @@ fn main() -> u8 {
   run(options) catch e {
     io.report(2, match e {
       Refusal(refusal) => "recover-forms: {refusal.message}"
-      Protected(reason) => "recover-forms: {reason.message}"
       ReadFailure(failure) => "recover-forms: {failure.cause}"
       io.Error(cause) => "recover-forms: {cause}"
     })

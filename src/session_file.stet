@@ -56,11 +56,20 @@ fn Lines.next(edit self) -> List<u8>? {
   line
 }
 
-pub fn read_header(edit lines: Lines) -> Header {
+fn find_header<E>(next_line: fn() -> List<u8>? fails E) -> Header {
   loop {
-    line = lines.next() else fail Problem.bad_header
+    line = next_line() else fail Problem.bad_header
     if parser.read_header(line) is some(header) { return header }
   }
+}
+
+pub fn read_header(edit lines: Lines) -> Header { find_header(() => lines.next()) }
+
+// Nothing is recovered from the file, so it isn't watched for changes.
+pub fn has_header(path: Path) -> Bool {
+  var reader = io.reader(path)
+  _ = find_header(() => reader.read_line()) catch Problem(_) { return false }
+  true
 }
 
 pub fn is_session_name(name: Str) -> Bool { name.lower_ascii().ends_with(".session") }
