@@ -5,6 +5,7 @@ import ./findings { Gap }
 import ./form { Form, ListedField }
 import ./session { Ending }
 import ./text_pages
+import ./wording
 
 pub const opening =
   "path,form,time,key,flagged,row,column,label,status,displayed,entered,submitted,remarks\n"
@@ -18,8 +19,9 @@ const no_field: FieldCells = ["", "", "", "", "", "", ""]
 
 pub fn listing(submitted: Form, path: Str) -> Text {
   heading = form_cells(submitted)
-  rows = submitted.fields.map(field => row(path, heading, field_cells(field), remarks_on(field)))
-    + submitted.unlisted_flags().map(message => row(path, heading, no_field, "FLAG: {message}"))
+  rows = submitted.fields.map(field => row(path, heading, field_cells(field), remarks_cell(field)))
+    + wording.unlisted_flags(submitted)
+      .map(message => row(path, heading, no_field, "FLAG: {message}"))
   if rows.is_empty() { row(path, heading, no_field, "") } else { rows.join("") }
 }
 
@@ -50,8 +52,8 @@ fn field_cells(field: ListedField) -> FieldCells {
   ]
 }
 
-fn remarks_on(field: ListedField) -> Text {
-  (field.remarks() + field.flags.map(text_pages.flag_line)).join("; ")
+fn remarks_cell(field: ListedField) -> Text {
+  (wording.remarks_on(field) + field.flags.map(text_pages.flag_line)).join("; ")
 }
 
 fn row(path: Str, heading: FormCells, values: FieldCells, remarks: Str) -> Text {

@@ -235,39 +235,9 @@ pub fn Form.is_flagged(self) -> Bool {
     or @fields.any(field => not field.flags.is_empty())
 }
 
-// The messages for the flags on hidden fields, which follow the field list.
-pub fn Form.unlisted_flags(self) -> List<Text> {
-  var messages = List<Text>()
-  if @wrote_unlisted_field {
-    messages.push("the reply wrote into a protected field that can't be shown")
-  }
-
-  if @has_unlisted_irregularity {
-    messages.push("the reply had an irregular entry in a field that can't be shown")
-  }
-
-  messages
-}
-
-pub fn Form.heading(self) -> Text {
-  sent = if @time is some(moment) { " at {moment}" } else { "" }
-  "Form {@number}, sent with {@key}{sent}"
-}
-
 // Hosts end each input field by starting a blank protected one, and those would swamp the list.
 fn ListedField.is_filler(self) -> Bool {
   @status is :displayed and @displayed.is_blank() and @flags.is_empty() and not @is_partly_withheld
-}
-
-// What a reader should know about a field, apart from its flags.
-pub fn ListedField.remarks(self) -> List<Text> {
-  var remarks = List<Text>()
-  if @wraps { remarks.push("wraps past the screen's end") }
-  verb = if @is_reworked { "the host reworked" } else { "showed" }
-  for form in @carried_from { remarks.push("{verb} the clerk's entry from form {form}") }
-
-  if @is_partly_withheld { remarks.push("some of what it displayed is withheld") }
-  remarks
 }
 
 fn list_field(layout: Layout, changed: Outcome, previous: Field) -> ListedField {

@@ -1,6 +1,7 @@
 // Writes forms as one HTML document that needs no other file and no script.
 import markup
 import ./form { Form, Glyph, Ink, ListedField }
+import ./wording
 
 const style: Html = embed "style.html"
 
@@ -24,11 +25,13 @@ pub fn session_heading(text: Str) -> Html { "<h1><code>{text}</code></h1>\n" }
 pub fn page(submitted: Form, id_prefix: Str = "") -> Html {
   flagged: Html = if submitted.is_flagged() { " <span class='flag'>FLAGGED</span>" } else { "" }
   var unlisted = List<Html>()
-  for message in submitted.unlisted_flags() { unlisted.push("<p class='flag'>FLAG: {message}</p>") }
+  for message in wording.unlisted_flags(submitted) {
+    unlisted.push("<p class='flag'>FLAG: {message}</p>")
+  }
 
   """
     <section id="{id_prefix}form-{submitted.number}">
-    <h2>{submitted.heading()}{flagged}</h2>
+    <h2>{wording.heading(submitted)}{flagged}</h2>
     <pre>
     {submitted.rows.map(screen_row)}</pre>
     <table>
@@ -63,7 +66,7 @@ fn inked(text: Str, ink: Ink) -> Html {
 // A value is always in one piece, so that a search finds it even where the screen splits it.
 fn table_row(field: ListedField) -> Html {
   var remarks = List<Html>()
-  for remark in field.remarks() { remarks.push("<p>{remark}</p>") }
+  for remark in wording.remarks_on(field) { remarks.push("<p>{remark}</p>") }
   for flag in field.flags {
     remarks.push(
       "<p class='flag'>FLAG: <code>{flag.text}</code> at {flag.row},{flag.column}: {flag.kind.message}</p>"

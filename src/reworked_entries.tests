@@ -3,6 +3,7 @@ import server/scenarios { run_command }
 import ./helpers { expect_rows, replayed, with_tool }
 import ./protocol { Layout }
 import ./terminal_model { ClerkEntry, HostOrder, Model, Shape }
+import ./wording
 
 const capped = """
   session 1 20
@@ -198,8 +199,9 @@ test "a value is credited to the clerk exactly when it's what the clerk entered"
       })
 
       entry = "the clerk's entry from form {source.number}"
-      expect field.remarks().has("showed {entry}") == was_entered
-      expect field.remarks().has("the host reworked {entry}") == (has_some and not was_entered)
+      expect wording.remarks_on(field).has("showed {entry}") == was_entered
+      expect wording.remarks_on(field).has("the host reworked {entry}")
+        == (has_some and not was_entered)
     }
   }
 }

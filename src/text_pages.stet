@@ -1,15 +1,17 @@
 // Writes forms as plain text, for a terminal, a printer or grep.
 import ./form { Form, ListedField, ListedFlag }
+import ./wording
 
 pub fn opening(title: Str) -> Text {
   "{title}\nA * marks each row in which the clerk entered text on that form.\n"
 }
 
 pub fn page(submitted: Form) -> Text {
-  var text = "\n{submitted.heading()}{if submitted.is_flagged() { " - FLAGGED" } else { "" }}\n"
+  var text =
+    "\n{wording.heading(submitted)}{if submitted.is_flagged() { " - FLAGGED" } else { "" }}\n"
   text.add(picture(submitted))
   for field in submitted.fields { text.add(listing(field)) }
-  for message in submitted.unlisted_flags() { text.add("  FLAG: {message}\n") }
+  for message in wording.unlisted_flags(submitted) { text.add("  FLAG: {message}\n") }
   text
 }
 
@@ -31,7 +33,7 @@ fn listing(field: ListedField) -> Text {
 
   // Only values go between quotation marks, so a label can't pass for one.
   label = if field.label is some(name) { name.replace("\"", "'") + " " } else { "" }
-  var remarks = field.remarks()
+  var remarks = wording.remarks_on(field)
   if field.entered is not none and not field.displayed.is_empty() {
     remarks.insert(0, "was {quote(field.displayed)}")
   }
