@@ -9,6 +9,7 @@ import ./parser { Parser, Record }
 import ./problem { Problem }
 import ./protocol { Entry, Layout, Reply, Write }
 import ./screen { Screen }
+import ./form_spec
 
 pub type Session {
   layout: Layout,
@@ -79,15 +80,15 @@ spec fn reports(listed: ListedField, field: Field, entries: [Entry], layout: Lay
     typed = entry.text.first_items(field.cells.size)
     listed.status == (if entry.text.size == 0 { Status.cleared } else { Status.entered })
       and listed.entered is some(entered)
-      and form.spells(entered, typed)
-      and form.spells(listed.submitted, typed)
+      and form_spec.spells(entered, typed)
+      and form_spec.spells(listed.submitted, typed)
   } else {
     listed.status == (if is_protected { Status.displayed } else { Status.kept })
       and listed.entered is none
       and listed.submitted == listed.displayed
   }
 
-  form.describes(listed, field, layout)
+  form_spec.describes(listed, field, layout)
     and has_right_value
     and listed.flags.any(flag => flag.kind is :protected_write)
       == (is_protected and any entry in entries { field.covers(entry.at, layout.size()) })
@@ -117,7 +118,7 @@ fn Session.submit(edit self, reply: Reply) -> Form {
   claim every field in old @screen.fields {
     if not field.attribute.is_hidden
         and (not field.attribute.is_protected
-          or form.has_contents(field)
+          or form_spec.has_contents(field)
           or outcome.has_irregular_entry(field, reply.entries, @screen.size)) {
       any listed in result.fields { reports(listed, field, reply.entries, @layout) }
     }
@@ -145,8 +146,8 @@ fn Session.submit(edit self, reply: Reply) -> Form {
 
   // The picture is the screen as the reply left it.
   claim every at in 0..@screen.size {
-    form.glyph_at(result.rows, at, @layout) is some(glyph)
-      and form.depicts(glyph, @screen.slot(at), result.number)
+    form_spec.glyph_at(result.rows, at, @layout) is some(glyph)
+      and form_spec.depicts(glyph, @screen.slot(at), result.number)
   }
 
   @form_count += 1
@@ -160,7 +161,7 @@ fn Session.submit(edit self, reply: Reply) -> Form {
 
   prove every listed in submitted.fields {
     every changed in submission.outcomes {
-      if form.lists(listed, changed, @layout) {
+      if form_spec.lists(listed, changed, @layout) {
         reports(listed, changed.before, reply.entries, @layout)
       }
     }
@@ -169,11 +170,11 @@ fn Session.submit(edit self, reply: Reply) -> Form {
   }
 
   prove every at in 0..@screen.size {
-    if form.glyph_at(submitted.rows, at, @layout) is some(glyph) {
-      form.depicts(glyph, @screen.slot(at), @form_count)
+    if form_spec.glyph_at(submitted.rows, at, @layout) is some(glyph) {
+      form_spec.depicts(glyph, @screen.slot(at), @form_count)
     }
   } by {
-    if form.glyph_at(submitted.rows, at, @layout) is some(drawn) {
+    if form_spec.glyph_at(submitted.rows, at, @layout) is some(drawn) {
       picture_follows_screen(drawn, at, submission.outcomes, @screen, @form_count)
     }
   }

@@ -1,9 +1,11 @@
 part of session
 
+import ../form_spec
+
 proof fn reads_as_typed(text: Str, field: Field, typed: [Char], number: Int) {
   require typed.size <= field.cells.size, outcome.holds_only(field, typed, number)
-  require form.reads_as(text, field.cells)
-  claim form.spells(text, typed)
+  require form_spec.reads_as(text, field.cells)
+  claim form_spec.spells(text, typed)
 
   prove if typed.size > 0 { field.cells[0] is :character(_, _) }
 }
@@ -16,9 +18,11 @@ proof fn listing_follows_reply(
   number: Int,
 ) {
   require outcome.follows_rules(changed, entries, layout.size(), number)
-  claim if form.lists(listed, changed, layout) { reports(listed, changed.before, entries, layout) }
+  claim if form_spec.lists(listed, changed, layout) {
+    reports(listed, changed.before, entries, layout)
+  }
 
-  if form.lists(listed, changed, layout) and changed.entered is some(typed) {
+  if form_spec.lists(listed, changed, layout) and changed.entered is some(typed) {
     if entries.find_last_where(entry => entry.at == changed.before.start) is some(index) {
       reads_as_typed(listed.submitted, changed.after, typed, number)
     }
@@ -33,8 +37,8 @@ proof fn picture_follows_screen(
   number: Int,
 ) {
   require at < after.size, outcomes.map(changed => changed.after) == screen.visible(after.fields)
-  require form.is_drawn(glyph, at, outcomes, after.size, number)
-  claim form.depicts(glyph, after.slot(at), number)
+  require form_spec.is_drawn(glyph, at, outcomes, after.size, number)
+  claim form_spec.depicts(glyph, after.slot(at), number)
 
   prove every changed in outcomes { after.fields.has(changed.after) }
 }
