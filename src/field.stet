@@ -11,6 +11,16 @@ pub type Author = host | clerk(form: Int, offset: u16, length: u16)
 // length of a secret can't be told.
 pub type Cell = empty | withheld | character(Char, Author)
 
+// A cell with no character is shown as a space.
+pub fn Cell.shown(self) -> Char {
+  if self is :character(character, _) { character } else { ' ' }
+}
+
+// The form on which the clerk typed this cell's character, if the clerk did.
+pub fn Cell.typed_on(self) -> Int? {
+  if self is :character(_, :clerk(form, _, _)) { form } else { none }
+}
+
 // `start` is the position of the first cell. The cells run on from there, past the end of the
 // screen if need be.
 pub type Field {

@@ -1,6 +1,7 @@
 // Writes forms as one HTML document that needs no other file and no script.
 import markup
 import ./form { Form, Glyph, Ink, ListedField }
+import ./picture
 import ./wording
 
 const style: Html = embed "style.html"
@@ -50,7 +51,7 @@ pub fn closing_line(text: Str, is_complete: Bool) -> Html {
 }
 
 fn screen_row(glyphs: List<Glyph>) -> Html {
-  runs = glyphs.chunks_by(glyph => glyph.ink).map(run => inked(form.glyph_text(run), run[0].ink))
+  runs = glyphs.chunks_by(glyph => glyph.ink).map(run => inked(picture.glyph_text(run), run[0].ink))
   "{runs}\n"
 }
 

@@ -4,6 +4,7 @@ import system
 import time
 import ./findings { Findings, Gap }
 import ./form { Form, ListedField }
+import ./picture
 import ./protocol { Header }
 import ./session { Ending }
 
@@ -51,7 +52,7 @@ pub fn listing(submitted: Form) -> Text {
     is_flagged: submitted.is_flagged(),
     wrote_unlisted_field: submitted.wrote_unlisted_field,
     has_unlisted_irregularity: submitted.has_unlisted_irregularity,
-    screen: submitted.rows.map(row => form.glyph_text(row)),
+    screen: submitted.rows.map(row => picture.glyph_text(row)),
     fields: submitted.fields,
   }))
 }

@@ -1,9 +1,10 @@
 import ./form { ListedFlag }
 import ./helpers { replayed }
+import ./picture
 
 fn forms(text: Str) -> List<Form> { replayed(Layout { rows: 3, columns: 12 }, text) }
 
-fn picture(page: Form) -> List<Text> { page.rows.map(row => form.glyph_text(row)) }
+fn screen_rows(page: Form) -> List<Text> { page.rows.map(row => picture.glyph_text(row)) }
 
 const painting = """
   host erase
@@ -17,7 +18,7 @@ const painting = """
 test "a form tells what was displayed from what was entered" {
   [only] = forms(painting + "reply ENTER\nat 3 7 \"rent due\"\nat 2 6 \"4921\"\nend")
     else panic("one form")
-  expect picture(only) == ["ue  To Bo   ", " PIN        ", " Memo rent d"]
+  expect screen_rows(only) == ["ue  To Bo   ", " PIN        ", " Memo rent d"]
   expect only.fields.map(field => (field.status, field.label else "", field.submitted)) == [
     (:displayed, "", "To"),
     (:kept, "To", "Bo"),
@@ -74,7 +75,7 @@ test "a label is on the same row, and isn't taken from beyond a hidden field" {
 
 test "CLEAR blanks the screen, which then takes input anywhere" {
   pages = forms(painting + "reply CLEAR\nend\nreply ENTER\nat 1 1 \"MENU\"\nend")
-  expect picture(pages[0])[0] == "    To Bo   "
+  expect screen_rows(pages[0])[0] == "    To Bo   "
   expect pages[1].fields.map(field => (field.size, field.displayed, field.submitted))
     == [(36, "", "MENU")]
 }

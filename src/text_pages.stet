@@ -1,5 +1,6 @@
 // Writes forms as plain text, for a terminal, a printer or grep.
 import ./form { Form, ListedField, ListedFlag }
+import ./picture
 import ./wording
 
 pub fn opening(title: Str) -> Text {
@@ -9,19 +10,19 @@ pub fn opening(title: Str) -> Text {
 pub fn page(submitted: Form) -> Text {
   var text =
     "\n{wording.heading(submitted)}{if submitted.is_flagged() { " - FLAGGED" } else { "" }}\n"
-  text.add(picture(submitted))
+  text.add(framed_screen(submitted))
   for field in submitted.fields { text.add(listing(field)) }
   for message in wording.unlisted_flags(submitted) { text.add("  FLAG: {message}\n") }
   text
 }
 
-fn picture(submitted: Form) -> Text {
+fn framed_screen(submitted: Form) -> Text {
   width = max("{submitted.rows.size}".size, 3)
   border = "{" ".repeat(width)} +{"-".repeat(submitted.rows[0].size)}+\n"
   var text = copy border
   for index, row in submitted.rows {
     mark = if row.any(glyph => glyph.ink is :entered) { "*" } else { " " }
-    text.add("{"{index + 1}".pad_start(width)}{mark}|{form.glyph_text(row)}|\n")
+    text.add("{"{index + 1}".pad_start(width)}{mark}|{picture.glyph_text(row)}|\n")
   }
 
   text + border
