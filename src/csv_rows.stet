@@ -1,10 +1,9 @@
 // Writes the field lists as CSV, for a spreadsheet.
 part proofs/csv_rows
 
+import ./ending { Ending }
 import ./findings { Gap }
 import ./form { Form, ListedField }
-import ./session { Ending }
-import ./text_pages
 import ./wording
 
 pub const opening =
@@ -28,11 +27,11 @@ pub fn listing(submitted: Form, path: Str) -> Text {
 // There's no line of totals, so without this row a damaged session would pass for a complete one.
 pub fn closing(ending: Ending, path: Str) -> Text {
   damage = ending.damage else return ""
-  row(path, no_form, no_field, "INCOMPLETE: the session is damaged at {damage}")
+  row(path, no_form, no_field, wording.damage_notice(damage))
 }
 
 pub fn gap(missed: Gap) -> Text {
-  row(missed.path, no_form, no_field, "NOT FULLY SEARCHED: {missed.reason.message()}")
+  row(missed.path, no_form, no_field, wording.gap_notice(missed.reason))
 }
 
 fn form_cells(submitted: Form) -> FormCells {
@@ -53,18 +52,18 @@ fn field_cells(field: ListedField) -> FieldCells {
 }
 
 fn remarks_cell(field: ListedField) -> Text {
-  (wording.remarks_on(field) + field.flags.map(text_pages.flag_line)).join("; ")
+  (wording.remarks_on(field) + field.flags.map(wording.flag_line)).join("; ")
 }
 
 fn row(path: Str, heading: FormCells, values: FieldCells, remarks: Str) -> Text {
   // A reader finds one whole row, with just these thirteen cells.
   claim read_row(result).place is :ended and read_row(result).cells.size == 13
-  claim read_row(result).cells[0] == findings.printable_path(path).bytes
+  claim read_row(result).cells[0] == wording.printable_path(path).bytes
   claim every index, cell in heading { read_row(result).cells[1 + index] == cell.bytes }
   claim every index, cell in values { read_row(result).cells[5 + index] == cell.bytes }
   claim read_row(result).cells[12] == remarks.bytes
 
-  var cells: List<Text> = [findings.printable_path(path)]
+  var cells: List<Text> = [wording.printable_path(path)]
   cells.extend(heading)
   cells.extend(values)
   cells.push(remarks)
@@ -85,9 +84,5 @@ fn line_of(cells: [Text]) -> Text {
 fn escape(cell: Str) -> Text {
   claim result == escaped(cell)
 
-  if cell.bytes.any(byte => byte is ',' | '"' | '\r' | '\n') {
-    text_pages.quote(cell)
-  } else {
-    cell
-  }
+  if cell.bytes.any(byte => byte is ',' | '"' | '\r' | '\n') { wording.quote(cell) } else { cell }
 }

@@ -1,12 +1,12 @@
 // Writes exact field lists for a program to index, as one JSON object on each line.
 import json { Json }
-import system
 import time
+import ./ending { Ending }
 import ./findings { Findings, Gap }
 import ./form { Form, ListedField }
 import ./picture
 import ./protocol { Header }
-import ./session { Ending }
+import ./wording
 
 type Line = session(SessionLine) | form(FormLine) | end(EndLine)
 type SearchLine = session(FoundSessionLine) | gap(GapLine) | search_end(SearchEndLine)
@@ -68,22 +68,9 @@ pub fn closing(ending: Ending) -> Text {
 
 fn encode_search(line: SearchLine) -> Text { json.encode(line) + "\n" }
 
-// JSON can escape a control character, but it has no way to write a byte that isn't UTF-8.
-fn valid_path(path: Str) -> Text {
-  bytes = system.raw_name_bytes(path)
-  var text = "", at = 0
-  while at < bytes.size {
-    (character, size) = bytes.decode_char(at) else ('?', 1)
-    text.push_char(character)
-    at += size
-  }
-
-  text
-}
-
 pub fn found_session(path: Str, header: Header) -> Text {
   encode_search(:session(FoundSessionLine {
-    path: valid_path(path),
+    path: wording.valid_path(path),
     title: header.title,
     rows: header.layout.rows,
     columns: header.layout.columns,
@@ -91,7 +78,10 @@ pub fn found_session(path: Str, header: Header) -> Text {
 }
 
 pub fn gap(missed: Gap) -> Text {
-  encode_search(:gap(GapLine { path: valid_path(missed.path), reason: missed.reason.message() }))
+  encode_search(:gap(GapLine {
+    path: wording.valid_path(missed.path),
+    reason: wording.gap_reason(missed.reason),
+  }))
 }
 
 pub fn search_closing(found: Findings) -> Text {

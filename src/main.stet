@@ -3,11 +3,11 @@ import io
 import ./archive { Archive }
 import ./conditions { Conditions }
 import ./destination { Destination, Refusal }
+import ./ending { Damage, Ending }
 import ./output { Format }
 import ./problem { Problem }
 import ./protocol { Header }
 import ./search
-import ./session { Damage, Ending }
 import ./session_file { Lines, ReadFailure }
 
 // Rebuilds the forms that were submitted in a block-terminal session.

@@ -1,13 +1,14 @@
 // An output is an opening, a piece for each form, and a closing. A search also names each session
 // before its forms, and lists its gaps before the closing.
 import ./csv_rows
+import ./ending { Ending }
 import ./findings { Findings }
 import ./form { Form }
 import ./html_pages
 import ./json_lines
 import ./protocol { Header }
-import ./session { Ending }
 import ./text_pages
+import ./wording
 
 pub type Format = text | html | json | csv
 
@@ -31,19 +32,17 @@ pub fn Format.form(self, submitted: Form, path: Str) -> Text {
 
 pub fn Format.closing(self, ending: Ending, path: Str) -> Text {
   match self {
-    :text => "\n{ending.summary()}\n"
-    :html => html_pages.closing_line(ending.summary(), ending.damage is none).into_text()
+    :text => "\n{wording.summary(ending)}\n"
+    :html => html_pages.closing_line(wording.summary(ending), ending.damage is none).into_text()
     :json => json_lines.closing(ending)
     :csv => csv_rows.closing(ending, path)
   }
 }
 
-const search_title = "Search results"
-
 pub fn Format.search_opening(self) -> Text {
   match self {
-    :text => text_pages.opening(search_title)
-    :html => html_pages.opening(search_title).into_text()
+    :text => text_pages.opening(wording.search_title)
+    :html => html_pages.opening(wording.search_title).into_text()
     :json => ""
     :csv => csv_rows.opening
   }
@@ -51,8 +50,8 @@ pub fn Format.search_opening(self) -> Text {
 
 pub fn Format.found_session(self, path: Str, header: Header) -> Text {
   match self {
-    :text => "\n{findings.session_heading(path, header)}\n"
-    :html => html_pages.session_heading(findings.session_heading(path, header)).into_text()
+    :text => "\n{wording.session_heading(path, header)}\n"
+    :html => html_pages.session_heading(wording.session_heading(path, header)).into_text()
     :json => json_lines.found_session(path, header)
     :csv => ""
   }
@@ -68,8 +67,8 @@ pub fn Format.found_form(self, submitted: Form, path: Str, file_number: Int) -> 
 
 pub fn Format.search_closing(self, found: Findings) -> Text {
   match self {
-    :text => "\n{found.closing_lines().join("\n")}\n"
-    :html => found.closing_lines()
+    :text => "\n{wording.search_summary(found).join("\n")}\n"
+    :html => wording.search_summary(found)
       .map(line => html_pages.closing_line(line, found.is_complete()).into_text())
       .join("")
     :json => found.gaps.map(json_lines.gap).join("") + json_lines.search_closing(found)

@@ -2,12 +2,13 @@
 import json
 import system
 import server/scenarios { run_command }
+import ./ending { Damage }
 import ./findings { Gap }
 import ./form { Glyph, Ink, ListedField }
 import ./helpers { JsonForm, replayed, with_tool }
 import ./protocol { Layout }
 import ./samples { Pieces, recordings, spelled }
-import ./session { Damage, Session }
+import ./session { Session }
 import ./terminal_model { Model, Shape, Step, quoted }
 
 // Each format has to put the form's values and flags where a reader will look for them.

@@ -6,7 +6,6 @@ import ./field { Field }
 import ./form { Form, ListedField, Status }
 import ./outcome { Outcome }
 import ./parser { Parser, Record }
-import ./problem { Problem }
 import ./protocol { Entry, Layout, Reply, Write }
 import ./screen { Screen }
 import ./form_spec
@@ -181,19 +180,4 @@ fn Session.submit(edit self, reply: Reply) -> Form {
 
   if submitted.is_flagged() { @flagged_count += 1 }
   submitted
-}
-
-pub data Damage { line: Int, problem: Problem }
-
-pub Damage is Shown {
-  fn text(self) -> LogLine { "line {@line}: {@problem.message}" }
-}
-
-// How a replay ended. Every output closes with this.
-pub data Ending { forms: Int, flagged: Int, damage: Damage? }
-
-pub fn Ending.summary(self) -> Text {
-  counts = "{@forms.with_noun("form", "forms")}, {@flagged} flagged."
-  damage = @damage else return "End of session: {counts}"
-  "INCOMPLETE: the session is damaged at {damage}. Recovered before that: {counts}"
 }

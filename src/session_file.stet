@@ -1,11 +1,12 @@
 // Reads a session's forms from a file or a stream.
 import io
 import system
+import ./ending { Damage, Ending }
 import ./form { Form }
 import ./parser
 import ./problem { Problem }
 import ./protocol { Header }
-import ./session { Damage, Ending, Session }
+import ./session { Session }
 
 // A failed read has its own type, so that catching it can't swallow a failed write of the output.
 pub data ReadFailure { cause: io.Error }

@@ -1,5 +1,5 @@
 // Writes forms as plain text, for a terminal, a printer or grep.
-import ./form { Form, ListedField, ListedFlag }
+import ./form { Form, ListedField }
 import ./picture
 import ./wording
 
@@ -36,18 +36,12 @@ fn listing(field: ListedField) -> Text {
   label = if field.label is some(name) { name.replace("\"", "'") + " " } else { "" }
   var remarks = wording.remarks_on(field)
   if field.entered is not none and not field.displayed.is_empty() {
-    remarks.insert(0, "was {quote(field.displayed)}")
+    remarks.insert(0, "was {wording.quote(field.displayed)}")
   }
 
-  var text = "  {place} {field.status.name.pad_end(9)} {label}{quote(field.submitted)}"
+  var text = "  {place} {field.status.name.pad_end(9)} {label}{wording.quote(field.submitted)}"
   if not remarks.is_empty() { text.add(" ({remarks.join("; ")})") }
   text.push('\n')
-  for flag in field.flags { text.add("         {flag_line(flag)}\n") }
+  for flag in field.flags { text.add("         {wording.flag_line(flag)}\n") }
   text
 }
-
-pub fn flag_line(flag: ListedFlag) -> Text {
-  "FLAG: {quote(flag.text)} at {flag.row},{flag.column}: {flag.kind.message}"
-}
-
-pub fn quote(value: Str) -> Text { "\"{value.replace("\"", "\"\"")}\"" }
