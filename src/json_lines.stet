@@ -8,6 +8,7 @@ import ./picture
 import ./protocol { Header }
 import ./wording
 
+// These are two types because each has its own kind of `session` line.
 type Line = session(SessionLine) | form(FormLine) | end(EndLine)
 type SearchLine = session(FoundSessionLine) | gap(GapLine) | search_end(SearchEndLine)
 
@@ -37,15 +38,19 @@ FormLine is Json { writes_null = true }
 EndLine is Json { writes_null = true }
 FoundSessionLine is Json { writes_null = true }
 
-fn encode(line: Line) -> Text { json.encode(line) + "\n" }
+fn encode<T: Json>(line: T) -> Text { json.encode(line) + "\n" }
 
 pub fn opening(header: Header) -> Text {
   layout = header.layout
-  encode(:session(SessionLine { title: header.title, rows: layout.rows, columns: layout.columns }))
+  encode(Line.session(SessionLine {
+    title: header.title,
+    rows: layout.rows,
+    columns: layout.columns,
+  }))
 }
 
 pub fn listing(submitted: Form) -> Text {
-  encode(:form(FormLine {
+  encode(Line.form(FormLine {
     number: submitted.number,
     key: submitted.key,
     time: submitted.time,
@@ -58,7 +63,7 @@ pub fn listing(submitted: Form) -> Text {
 }
 
 pub fn closing(ending: Ending) -> Text {
-  encode(:end(EndLine {
+  encode(Line.end(EndLine {
     forms: ending.forms,
     flagged: ending.flagged,
     is_complete: ending.damage is none,
@@ -66,10 +71,8 @@ pub fn closing(ending: Ending) -> Text {
   }))
 }
 
-fn encode_search(line: SearchLine) -> Text { json.encode(line) + "\n" }
-
 pub fn found_session(path: Str, header: Header) -> Text {
-  encode_search(:session(FoundSessionLine {
+  encode(SearchLine.session(FoundSessionLine {
     path: wording.valid_path(path),
     title: header.title,
     rows: header.layout.rows,
@@ -78,14 +81,14 @@ pub fn found_session(path: Str, header: Header) -> Text {
 }
 
 pub fn gap(missed: Gap) -> Text {
-  encode_search(:gap(GapLine {
+  encode(SearchLine.gap(GapLine {
     path: wording.valid_path(missed.path),
     reason: wording.gap_reason(missed.reason),
   }))
 }
 
 pub fn search_closing(found: Findings) -> Text {
-  encode_search(:search_end(SearchEndLine {
+  encode(SearchLine.search_end(SearchEndLine {
     files: found.files,
     forms: found.forms,
     matches: found.matches,
