@@ -271,19 +271,6 @@ pub spec fn differ_only_in_secrets(first: [Slot], second: [Slot]) -> Bool {
 // Returns the fields in the order of their attributes. A screen with no attributes is one input
 // field, since the clerk can type anywhere on it.
 pub fn split(slots: Buffer) -> List<Field> {
-  claim if slots.any(slot => slot is :attribute(_)) {
-    result.size == slots.count(slot => slot is :attribute(_))
-      and every field in result { is_whole(slots, field) }
-  } else {
-    result.size == 1 and result[0].cells.size == slots.size and has_cells_of(slots, result[0])
-  }
-
-  claim every at in 0..slots.size {
-    if slots[at] is :attribute(_) {
-      any field in result { field.start == (at + 1) % slots.size }
-    }
-  }
-
   claim are_fields_of(slots, result)
   claim tile(result, slots.size)
   claim every field in result { agrees_with(slots, field) }

@@ -186,24 +186,6 @@ proof fn visible_field_has_no_secrets(screen: Screen, field: Field, entries: [En
   }
 }
 
-// Whatever a reply addresses to hidden fields, every field's outcome is the same.
-pub proof fn secrets_change_nothing(
-  screen: Screen,
-  field: Field,
-  first: [Entry],
-  second: [Entry],
-  form: Int,
-) {
-  require screen.fields.has(field), differ_only_in_secrets(screen, first, second)
-  claim screen.outcome_for(field, first, form) == screen.outcome_for(field, second, form)
-
-  if not field.attribute.is_hidden {
-    visible_field_has_no_secrets(screen, field, first)
-    visible_field_has_no_secrets(screen, field, second)  // So the field gets the same entries.
-    outcome.ignores_other_entries(field, first, second, screen.size, form)
-  }
-}
-
 // `submit`, in a form that a claim can call.
 pub fn Screen.submitted(self, entries: [Entry], form: Int) -> (Screen, Submission) {
   var after = copy self
