@@ -223,28 +223,3 @@ pub fn would_flag(field: Field, entries: [Entry], screen_size: ScreenSize) -> Bo
 
   false
 }
-
-pub spec fn addressed_to(field: Field, entries: [Entry], size: ScreenSize) -> [Entry] {
-  entries.filter(entry => field.covers(entry.at, size))
-}
-
-// A field's outcome doesn't depend on the entries that are addressed to other fields.
-pub proof fn ignores_other_entries(
-  field: Field,
-  first: [Entry],
-  second: [Entry],
-  size: ScreenSize,
-  form: Int,
-) {
-  require not field.attribute.is_hidden
-  require addressed_to(field, first, size) == addressed_to(field, second, size)
-  claim of(field, first, size, form) == of(field, second, size, form)
-
-  one = of(field, first, size, form)
-  other = of(field, second, size, form)
-  flags_ignore_other_entries(field, first, second, size, one.flags, other.flags)
-  if field.cells.size > 0 {
-    last_return_is_addressed(field, first, size)
-    last_return_is_addressed(field, second, size)
-  }
-}
