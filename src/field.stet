@@ -2,9 +2,10 @@
 // reveal it.
 import ./protocol { Attribute, Position, ScreenSize, max_screen_size }
 
-// A character of the clerk's keeps its offset in its entry and that entry's length, so that a later
-// form can tell whether the entry is still whole. Wider numbers would make every cell larger, and
-// a replay slower.
+// A character of the clerk's keeps the number of the `form` on which it was typed, its `offset` in
+// its entry, and the `length` of that entry as it fitted the field. So a later form can tell
+// whether the entry is still whole. Wider numbers would make every cell larger, and a replay
+// slower.
 pub type Author = host | clerk(form: Int, offset: u16, length: u16)
 
 // A withheld cell is, or was, part of a hidden field. Its empty cells are withheld too, so that the

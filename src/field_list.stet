@@ -94,10 +94,10 @@ fn is_whole_entry(cells: [Cell]) -> Bool {
   claim result == has_just_one_entry(cells)
 
   value = trimmed(cells)
-  [:character(_, :clerk(form, _, _)), ..] = value else return false
-  for offset, cell in value {
-    :character(_, :clerk(number, place, length)) = cell else return false
-    if number != form or place != offset or length != value.size { return false }
+  [:character(_, :clerk(first_form, _, _)), ..] = value else return false
+  for index, cell in value {
+    :character(_, :clerk(form, offset, length)) = cell else return false
+    if form != first_form or offset != index or length != value.size { return false }
   }
 
   true

@@ -27,13 +27,13 @@ pub spec fn reads_as(text: Str, cells: [Cell]) -> Bool {
 // The cells have every character of one entry, in order, and no other character.
 pub spec fn has_just_one_entry(cells: [Cell]) -> Bool {
   start = cells.find_where(cell => cell is :character(_, _)) else return false
-  :character(_, :clerk(form, _, length)) = cells[start] else return false
-  start + length <= cells.size and every at in start..cells.size {
-    if at < start + length {
-      cells[at] is :character(_, :clerk(number, offset, size))
-        and number == form
+  :character(_, :clerk(first_form, _, first_length)) = cells[start] else return false
+  start + first_length <= cells.size and every at in start..cells.size {
+    if at < start + first_length {
+      cells[at] is :character(_, :clerk(form, offset, length))
+        and form == first_form
         and offset == at - start
-        and size == length
+        and length == first_length
     } else {
       cells[at] is not :character(_, _)
     }
@@ -52,11 +52,11 @@ pub spec fn describes(listed: ListedField, field: Field, layout: Layout) -> Bool
     and reads_as(listed.displayed, field.cells)
     and listed.is_partly_withheld == field.cells.any(cell => cell is :withheld)
     and (every cell in field.cells {
-      if cell is :character(_, :clerk(number, _, _)) { listed.carried_from.has(number) }
+      if cell is :character(_, :clerk(form, _, _)) { listed.carried_from.has(form) }
     })
-    and (every number in listed.carried_from {
+    and (every listed_form in listed.carried_from {
       any cell in field.cells {
-        cell is :character(_, :clerk(author, _, _)) and author == number
+        cell is :character(_, :clerk(form, _, _)) and form == listed_form
       }
     })
     and listed.is_reworked == (listed.carried_from.size > 0 and not has_just_one_entry(field.cells))
@@ -98,11 +98,11 @@ pub spec fn has_contents(field: Field) -> Bool {
 }
 
 // The glyph has the cell's character, in its author's ink.
-pub spec fn depicts(glyph: Glyph, slot: buffer.Slot, number: Int) -> Bool {
+pub spec fn depicts(glyph: Glyph, slot: buffer.Slot, this_form: Int) -> Bool {
   match slot {
-    :cell(:character(character, :clerk(author, _, _))) => {
+    :cell(:character(character, :clerk(form, _, _))) => {
       glyph.character == character
-        and glyph.ink == if author == number { Ink.entered } else { Ink.carried }
+        and glyph.ink == if form == this_form { Ink.entered } else { Ink.carried }
     }
     :cell(:character(character, :host)) =>
       glyph.character == character and glyph.ink is :fixed | :input
@@ -121,11 +121,11 @@ pub spec fn is_drawn(
   at: Position,
   outcomes: [Outcome],
   size: ScreenSize,
-  number: Int,
+  this_form: Int,
 ) -> Bool {
   owner = outcomes.last_where(changed => has_cell_at(changed.after, at, size))
     else return glyph == Glyph {}
-  depicts(glyph, buffer.slot_of(owner.after, at, size), number)
+  depicts(glyph, buffer.slot_of(owner.after, at, size), this_form)
 }
 
 pub spec fn glyph_at(rows: [List<Glyph>], at: Position, layout: Layout) -> Glyph? {

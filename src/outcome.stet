@@ -39,10 +39,10 @@ fn irregularity(field: Field, entry: Entry, is_accepted: Bool) -> Irregularity? 
   if entry.text.size > field.cells.size { :too_long } else { none }
 }
 
-fn typed_over(field: Field, text: [Char], form: Int) -> Field {
+fn typed_over(field: Field, text: [Char], this_form: Int) -> Field {
   cells = List.filled_by(field.cells.size, offset => {
     if offset < text.size {
-      Cell.character(text[offset], :clerk(form, u16(offset), u16(text.size)))
+      Cell.character(text[offset], :clerk(this_form, u16(offset), u16(text.size)))
     } else {
       Cell.empty
     }
@@ -72,16 +72,16 @@ pub spec fn has_irregular_entry(field: Field, entries: [Entry], size: ScreenSize
 }
 
 // The field holds as much of `text` as fits, as the clerk's entry on this form, and nothing else.
-pub spec fn holds_only(field: Field, text: [Char], form: Int) -> Bool {
-  every offset in 0..field.cells.size {
-    if offset < text.size {
-      field.cells[offset] is :character(character, :clerk(author, place, length))
-        and character == text[offset]
-        and author == form
-        and place == offset
+pub spec fn holds_only(field: Field, text: [Char], this_form: Int) -> Bool {
+  every index in 0..field.cells.size {
+    if index < text.size {
+      field.cells[index] is :character(character, :clerk(form, offset, length))
+        and character == text[index]
+        and form == this_form
+        and offset == index
         and length == min(text.size, field.cells.size)
     } else {
-      field.cells[offset] is :empty
+      field.cells[index] is :empty
     }
   }
 }
@@ -93,7 +93,12 @@ pub spec fn has_same_shape(first: Field, second: Field) -> Bool {
 }
 
 // What SPEC.md says of a visible field.
-pub spec fn follows_rules(changed: Outcome, entries: [Entry], size: ScreenSize, form: Int) -> Bool {
+pub spec fn follows_rules(
+  changed: Outcome,
+  entries: [Entry],
+  size: ScreenSize,
+  this_form: Int,
+) -> Bool {
   Outcome { before, after, entered, flags } = changed
   is_kept = before.attribute.is_protected
     or before.cells.size == 0
@@ -106,7 +111,7 @@ pub spec fn follows_rules(changed: Outcome, entries: [Entry], size: ScreenSize, 
     and (if is_kept { after == before })
     and (every index in 0..entries.size {
       if not is_kept and is_last_for(before, entries, index) {
-        holds_only(after, entries[index].text, form)
+        holds_only(after, entries[index].text, this_form)
           and entered is some(text)
           and text == entries[index].text.first_items(before.cells.size)
       }
@@ -135,8 +140,12 @@ spec fn is_flag_for(
   entry = entries.get(index) else return false
   is_input = not field.attribute.is_protected
   is_at_start = field.cells.size > 0 and entry.at == field.start
+
+  // The field's attribute is just before its cells, so an entry that's addressed there has that
+  // position as well as all of theirs.
   offset = field.offset_of(entry.at, size)
-  room = field.cells.size - if offset < field.cells.size { offset } else { -1 }
+  is_at_attribute = offset >= field.cells.size
+  room = if is_at_attribute { 1 + field.cells.size } else { field.cells.size - offset }
   flag.at == entry.at and flag.text == entry.text.first_items(room) and match flag.kind {
     :protected_write => not is_input
     :misplaced => is_input and not is_at_start
@@ -172,9 +181,9 @@ spec fn quotes(flag: Flag, entry: Entry, field: Field, size: ScreenSize) -> Bool
 }
 
 // `entries` is the whole reply, in the order it was sent.
-pub fn of(field: Field, entries: [Entry], screen_size: ScreenSize, form: Int) -> Outcome {
+pub fn of(field: Field, entries: [Entry], screen_size: ScreenSize, this_form: Int) -> Outcome {
   proved require not field.attribute.is_hidden
-  claim result.before == field and follows_rules(result, entries, screen_size, form)
+  claim result.before == field and follows_rules(result, entries, screen_size, this_form)
   claim are_flags_for(result.flags, field, entries, screen_size, entries.size)
 
   // No flag loses text that lies in its field, or shows any that might be another field's.
@@ -208,7 +217,7 @@ pub fn of(field: Field, entries: [Entry], screen_size: ScreenSize, form: Int) ->
 
   index = accepted else return Outcome { before: field, after: field, entered: none, flags }
   entered = text_inside(field, entries[index], screen_size)
-  Outcome { before: field, after: typed_over(field, entered, form), entered, flags }
+  Outcome { before: field, after: typed_over(field, entered, this_form), entered, flags }
 }
 
 // Whether the field would get a flag if it were visible.

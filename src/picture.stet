@@ -7,24 +7,24 @@ import ./outcome { Outcome }
 import ./protocol { Layout }
 
 // Attributes and hidden fields are left blank, as they were on the terminal.
-pub fn draw(layout: Layout, outcomes: [Outcome], number: Int) -> List<List<Glyph>> {
+pub fn draw(layout: Layout, outcomes: [Outcome], this_form: Int) -> List<List<Glyph>> {
   proved require every changed in outcomes { buffer.fits(changed.after, layout.size()) }
   claim every at in 0..layout.size() {
     glyph_at(result, at, layout) is some(glyph)
-      and is_drawn(glyph, at, outcomes, layout.size(), number)
+      and is_drawn(glyph, at, outcomes, layout.size(), this_form)
   }
 
   size = layout.size()
   var glyphs = List.filled(size, Glyph {})
   for done, changed in outcomes {
-    invariant every at in 0..size { is_drawn(glyphs[at], at, outcomes[..done], size, number) }
+    invariant every at in 0..size { is_drawn(glyphs[at], at, outcomes[..done], size, this_form) }
 
     field = changed.after
     spec before = glyphs
     for offset, cell in field.cells {
       invariant every at in 0..size {
         if field.offset_of(at, size) < offset {
-          depicts(glyphs[at], buffer.slot_of(field, at, size), number)
+          depicts(glyphs[at], buffer.slot_of(field, at, size), this_form)
         } else {
           glyphs[at] == before[at]
         }
@@ -32,7 +32,7 @@ pub fn draw(layout: Layout, outcomes: [Outcome], number: Int) -> List<List<Glyph
 
       glyphs[(field.start + offset) % size] = Glyph {
         character: cell.shown(),
-        ink: ink_of(cell, field, number),
+        ink: ink_of(cell, field, this_form),
       }
     }
   }
@@ -40,9 +40,9 @@ pub fn draw(layout: Layout, outcomes: [Outcome], number: Int) -> List<List<Glyph
   in_rows(glyphs, layout)
 }
 
-fn ink_of(cell: Cell, field: Field, number: Int) -> Ink {
+fn ink_of(cell: Cell, field: Field, this_form: Int) -> Ink {
   if cell.typed_on() is some(form) {
-    return if form == number { :entered } else { :carried }
+    return if form == this_form { :entered } else { :carried }
   }
 
   if field.attribute.is_protected { :fixed } else { :input }

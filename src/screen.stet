@@ -80,14 +80,14 @@ pub type Submission {
     not changed.before.attribute.is_hidden and not changed.after.attribute.is_hidden
   }
 
-fn Screen.outcome_for(self, field: Field, entries: [Entry], form: Int) -> Outcome? {
+fn Screen.outcome_for(self, field: Field, entries: [Entry], this_form: Int) -> Outcome? {
   claim (result is none) == field.attribute.is_hidden
   claim if result is some(changed) {
-    changed.before == field and outcome.follows_rules(changed, entries, @size, form)
+    changed.before == field and outcome.follows_rules(changed, entries, @size, this_form)
   }
 
   if field.attribute.is_hidden { return none }
-  outcome.of(field, entries, @size, form)
+  outcome.of(field, entries, @size, this_form)
 }
 
 pub spec fn Screen.hides_protected_write(self, entries: [Entry]) -> Bool {
@@ -106,9 +106,11 @@ pub spec fn Screen.hides_irregular_input(self, entries: [Entry]) -> Bool {
   }
 }
 
-// Applies the entries of the reply that submitted form number `form`.
-pub fn Screen.submit(edit self, entries: [Entry], form: Int) -> Submission {
-  claim every changed in result.outcomes { outcome.follows_rules(changed, entries, @size, form) }
+// Applies a reply's entries. `this_form` is the number of the form that it submits.
+pub fn Screen.submit(edit self, entries: [Entry], this_form: Int) -> Submission {
+  claim every changed in result.outcomes {
+    outcome.follows_rules(changed, entries, @size, this_form)
+  }
 
   // Each visible field is reported, as it was and as it now is.
   claim result.outcomes.map(changed => changed.before) == visible(old @fields)
@@ -116,7 +118,7 @@ pub fn Screen.submit(edit self, entries: [Entry], form: Int) -> Submission {
 
   // The entries' text reaches a field only through `outcome.of`, and never reaches a hidden one.
   claim every changed in result.outcomes {
-    changed == outcome.of(changed.before, entries, @size, form)
+    changed == outcome.of(changed.before, entries, @size, this_form)
   }
 
   claim every index, field in old @fields {
@@ -124,7 +126,7 @@ pub fn Screen.submit(edit self, entries: [Entry], form: Int) -> Submission {
       == if field.attribute.is_hidden {
         field
       } else {
-        outcome.of(field, entries, @size, form).after
+        outcome.of(field, entries, @size, this_form).after
       }
   }
 
@@ -151,7 +153,7 @@ pub fn Screen.submit(edit self, entries: [Entry], form: Int) -> Submission {
   for done, field in @fields {
     invariant fields.size == done
 
-    if @outcome_for(field, entries, form) is some(changed) {
+    if @outcome_for(field, entries, this_form) is some(changed) {
       fields.push(changed.after)
       outcomes.push(changed)
     } else {
@@ -168,8 +170,8 @@ pub spec fn visible(fields: [Field]) -> [Field] {
 }
 
 // `submit`, in a form that a claim can call.
-pub fn Screen.submitted(self, entries: [Entry], form: Int) -> (Screen, Submission) {
+pub fn Screen.submitted(self, entries: [Entry], this_form: Int) -> (Screen, Submission) {
   var after = copy self
-  submission = after.submit(entries, form)
+  submission = after.submit(entries, this_form)
   (after, submission)
 }

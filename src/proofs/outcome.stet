@@ -10,14 +10,14 @@ pub proof fn ignores_other_entries(
   first: [Entry],
   second: [Entry],
   size: ScreenSize,
-  form: Int,
+  this_form: Int,
 ) {
   require not field.attribute.is_hidden
   require addressed_to(field, first, size) == addressed_to(field, second, size)
-  claim of(field, first, size, form) == of(field, second, size, form)
+  claim of(field, first, size, this_form) == of(field, second, size, this_form)
 
-  one = of(field, first, size, form)
-  other = of(field, second, size, form)
+  one = of(field, first, size, this_form)
+  other = of(field, second, size, this_form)
   flags_ignore_other_entries(field, first, second, size, one.flags, other.flags)
   if field.cells.size > 0 {
     last_return_is_addressed(field, first, size)

@@ -26,23 +26,24 @@ pub proof fn secrets_change_no_submission(
   screen: Screen,
   first: [Entry],
   second: [Entry],
-  form: Int,
+  this_form: Int,
 ) {
   require differ_only_in_secrets(screen, first, second)
-  claim screen.submitted(first, form) == screen.submitted(second, form)
+  claim screen.submitted(first, this_form) == screen.submitted(second, this_form)
 
   prove every field in screen.fields {
     if not field.attribute.is_hidden {
-      outcome.of(field, first, screen.size, form) == outcome.of(field, second, screen.size, form)
+      outcome.of(field, first, screen.size, this_form)
+        == outcome.of(field, second, screen.size, this_form)
     }
   } by {
     visible_field_has_no_secrets(screen, field, first)
     visible_field_has_no_secrets(screen, field, second)
-    outcome.ignores_other_entries(field, first, second, screen.size, form)
+    outcome.ignores_other_entries(field, first, second, screen.size, this_form)
   }
 
-  (one, one_told) = screen.submitted(first, form)
-  (other, other_told) = screen.submitted(second, form)
+  (one, one_told) = screen.submitted(first, this_form)
+  (other, other_told) = screen.submitted(second, this_form)
   prove every index, changed in one_told.outcomes {
     changed.before == visible(screen.fields)[index] == other_told.outcomes[index].before
       and screen.fields.has(changed.before)
