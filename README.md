@@ -1,29 +1,97 @@
 # recover-forms
 
-Rebuilds the forms that were submitted in a block-terminal session. The host painted fields, and the
-terminal returned only those that changed. This command replays both sides, and writes each screen as
-it stood when it was submitted, with a field list that tells what was displayed from what the clerk
-entered. Hidden fields are left out, and a reply that writes into a protected field is flagged.
-It can also search an archive of sessions.
+This command turns the recording of a block-terminal session into forms that people can read and search.
+It's for a bank's retention unit, which has to keep the records of a retired terminal system.
 
-## Running it
+A recording is hard to read by itself, because the host painted each screen in pieces, and the terminal
+sent back only the fields that changed. recover-forms replays both sides. It writes each screen as it stood
+when it was submitted, with a list of fields that tells what was displayed from what the clerk entered. It
+leaves hidden fields out, and it flags a reply that writes into a protected field.
+
+## Recovering a session
+
+Build the program from the project's top folder, and give it a session file:
 
     stet release -o out/recover-forms
+    out/recover-forms examples/payment.session
 
-    out/recover-forms examples/transfer.session
+In that session, the host paints an account number and asks for an amount and a hidden PIN:
+
+    session 3 24 "Branch 114"
+    host erase
+      at 1 1 field protected "From" field input "114-20931"
+      at 2 1 field protected "Amount" field input
+      at 3 1 field protected "PIN" field input hidden
+    end
+    reply ENTER 1998-03-02T09:15:40Z
+      at 2 9 "7200.00"
+      at 3 6 "4921"
+    end
+    end session
+
+The command prints this. The account wasn't sent back, so it's `kept`, and the PIN is left out.
+
+    Branch 114
+    A * marks each row in which the clerk entered text on that form.
+
+    Form 1, sent with ENTER at 1998-03-02T09:15:40Z
+        +------------------------+
+      1 | From 114-20931         |
+      2*| Amount 7200.00         |
+      3 | PIN                    |
+        +------------------------+
+      1,2    displayed "From"
+      1,7    kept      From "114-20931"
+      2,2    displayed "Amount"
+      2,9    entered   Amount "7200.00"
+      3,2    displayed "PIN"
+
+    End of session: 1 form, 0 flagged.
+
+[examples/transfer.session](examples/transfer.session) is a longer session, and
+[examples/transfer.txt](examples/transfer.txt) has its pages. One of its forms is flagged, so the next two
+commands exit with 1. `--format` chooses the output, `--out` saves it, and `-` reads standard input.
+
     out/recover-forms examples/transfer.session --format html --out /tmp/transfer.html
     out/recover-forms - --format json < examples/transfer.session
 
-The first prints [examples/transfer.txt](examples/transfer.txt), whose field lists have lines like these:
+Before you pass an output on, read [Before you release a record](#before-you-release-a-record).
 
-      3,15   kept      From "114-20931"
-      5,15   entered   Amount "7200.00"
-      6,15   cleared   Priority "" (was "SAME DAY")
-      7,4    displayed "Daily limit 5000.00"
+### Formats
 
-A protected field is `displayed`. An input field is `entered`, `cleared` if it was returned empty, or
-`kept` if it wasn't returned. Each value is listed in one piece, so a search finds it even where the
-screen splits it. The text pages double a quotation mark inside a value, so search for `""` there.
+| `--format` | Output |
+|-|-|
+| `text` (default) | Pages for a terminal, a printer or grep |
+| `html` | One self-contained document, whose screens mark who wrote each character |
+| `json` | One object on each line: a `session`, each `form`, and an `end`. A field has its `displayed`, `entered` (null if it wasn't returned) and `submitted` text |
+| `csv` | The field lists alone, for a [spreadsheet](#spreadsheets) |
+
+### Exit codes
+
+| Exit code | Meaning |
+|-|-|
+| 0 | Every form was recovered |
+| 1 | Every form was recovered, and some are flagged |
+| 2 | The command line is wrong, the file isn't a session, `--out` is refused, or a read or a write failed |
+| 3 | The session is damaged. The output has the forms before the damage, and says that it's incomplete |
+| 141 | The output is a pipe that was closed early, as by `head` |
+
+Except in CSV, an output's last line counts its forms, and says whether the session was complete. If
+that line is missing, the run was cut short, as by a failed read.
+
+## Reading a form
+
+Each line of the field list gives a field's row and column, its status, its label if it has one, and its value.
+
+| Status | Meaning |
+|-|-|
+| `displayed` | The field is protected, so the clerk couldn't change it |
+| `kept` | The terminal didn't return this input field, so it has what it displayed |
+| `entered` | The terminal returned this value |
+| `cleared` | The terminal returned the field empty |
+
+Each value is listed in one piece, so a search finds it even where the screen splits it. The text pages
+double a quotation mark inside a value, so search for `""` there.
 
 If a field displays exactly one whole entry from an earlier form, with every character still the
 clerk's, it has the remark `showed the clerk's entry from form N`. If it displays any other text that the
@@ -36,41 +104,19 @@ field: one that's too long, isn't addressed to the field's start, or returns the
 field is hidden, the flag is a line after the field list, with no position or text. In the JSON, those
 two are the form's `wrote_unlisted_field` and `has_unlisted_irregularity`.
 
-| `--format` | Output |
-|-|-|
-| `text` (default) | Pages for a terminal, a printer or grep |
-| `html` | One self-contained document, whose screens mark who wrote each character |
-| `json` | One object on each line: a `session`, each `form`, and an `end`. A field has its `displayed`, `entered` (null if it wasn't returned) and `submitted` text |
-| `csv` | The field lists alone, for a [spreadsheet](#spreadsheets) |
+## Saving the output
 
-| Exit code | Meaning |
-|-|-|
-| 0 | Every form was recovered |
-| 1 | Every form was recovered, and some are flagged, as one in the example is |
-| 2 | The command line is wrong, the file isn't a session, `--out` is refused, or a read or a write failed |
-| 3 | The session is damaged. The output has the forms before the damage, and says that it's incomplete |
-| 141 | The output is a pipe that was closed early, as by `head` |
+Whether you recover or search, `--out FILE` saves a whole output or leaves FILE as it was. It refuses to
+replace a file that has a session's header, has a name ending in `.session` in any case, can't be read, or
+is one that the command reads. It looks before it writes, and again just before it replaces the file. Any
+other file is replaced without a warning.
 
-Except in CSV, an output's last line counts its forms, and says whether the session was complete. If
-that line is missing, the run was cut short, as by a failed read.
-
-If a session file's size or modification time changes while it's being read, that's a failed read, even
-if it's redirected to standard input. Earlier forms may have been printed, but none with anything that
-was read after the change. Renaming or removing the file does no harm. **These changes can't be noticed:**
-- One that leaves both the size and the time as they were. That can happen if the time is put back or
-  copied, as by `touch -r` or `cp -p`, if the change comes within a tick of the disk's clock after the one
-  before (a few milliseconds, or 2 s on FAT), or if it's made through a memory mapping.
-- One that the system hasn't yet reported, as on a network disk, or a single write that was already under
-  way when the file was opened.
-- Any change to a file that arrives through a pipe, as in `cat a.session | recover-forms -`.
-
-Whether recovering or searching, `--out` refuses to replace a file that has a session's header, has a
-name ending in `.session` in any case, can't be read, or is one that the command reads. It looks before
-it writes, and again just before it replaces the file. Any other file is replaced without a warning.
 **A compressed session isn't recognized,** so `zcat s.gz | recover-forms - --out s.gz` destroys it. The
 shell's own `>` and `>>` aren't checked either.
 
 ## Searching an archive
+
+`search` recovers many sessions, and gives the forms that meet your conditions.
 
     out/recover-forms search PATH... [conditions] [--format NAME] [--out FILE]
     out/recover-forms search examples --text 114-20931 --from 1998-03-01 --to 1998-03-31
@@ -117,19 +163,22 @@ forms, then each `gap`, and a `search_end`.
 
 ## Spreadsheets
 
-    out/recover-forms examples/transfer.session --format csv --out transfer.csv
-    out/recover-forms search examples --flagged --format csv --out flagged.csv
+`--format csv` writes the field lists of a session, or of a search, as a table.
+
+    out/recover-forms examples/payment.session --format csv --out /tmp/payment.csv
+    out/recover-forms search examples --flagged --format csv --out /tmp/flagged.csv
 
 **Import the file as UTF-8, with every column as text.** Don't just open it. Values are never altered, so
 a spreadsheet would turn `00450` into 450, and take `=====`, or anything else like it, for a formula to run.
 
     path,form,time,key,flagged,row,column,label,status,displayed,entered,submitted,remarks
-    pay.session,1,1998-03-02T09:15:40Z,ENTER,no,2,11,Amount,entered,,7200.00,7200.00,
+    examples/payment.session,1,1998-03-02T09:15:40Z,ENTER,no,2,9,Amount,entered,,7200.00,7200.00,
 
 Each listed field has a row, and there's no title, picture or line of totals. A cell is quoted only if it
 has a comma or a quotation mark, which is doubled. Rows end with a line feed, and there's no byte order mark.
 
-- `path` is SESSION as typed, or the search's path, with `?` for each control character or invalid byte.
+- `path` is the session's path as typed, or as the search found it, with `?` for each control character or
+  invalid byte.
 - `flagged` is the form's, as `yes` or `no`.
 - The other cells up to `submitted` have the JSON's values. Null is empty, so go by `status` to tell a
   field that was `cleared` from one that was `kept`.
@@ -147,7 +196,8 @@ code, or use `--out`, which saves a whole output or nothing.
 
 ## Session files
 
-A session is UTF-8 text, in a simplified protocol that's modeled on the IBM 3270's.
+A session is UTF-8 text, in a simplified protocol that's modeled on the IBM 3270's. The format is this
+project's own. It has no checksum, so damage that leaves a valid session isn't noticed.
 
     session 24 80 "An optional title"   # rows and columns, for up to 16,384 positions
     host erase                          # or `host write`, which paints over what's there
@@ -169,11 +219,14 @@ The host's orders start at row 1, column 1, and the screen's last position is fo
 | `field input`, `field protected` | Takes up one blank position, and starts a field that runs to the next such order's position. Add `hidden` to hide the field. Painting over that position removes it |
 
 A reply's key is ENTER or PF1 to PF24, or else PA1 to PA3 or CLEAR, which return no fields.
-[NOTES.md](NOTES.md) has the finer rules and the open questions.
+[NOTES.md](NOTES.md) has the finer rules.
 
 ## Before you release a record
 
-A secret, or something of its length, can still reach the output in these ways:
+**An interrupted `--out` leaves its records so far in a hidden file** beside it, whose name ends in
+`.saving~`. Look for one before you release a folder.
+
+A secret, or something of its length, can also reach the output in these ways:
 - **It's sent to a visible field.** A misaddressed PIN is listed as that field's value, or quoted in a
   flag, as far as it lies in the field. That includes one that's sent just past a hidden field's end,
   where a visible field's `field` order is.
@@ -188,12 +241,34 @@ A secret, or something of its length, can still reach the output in these ways:
 - **A damage message gives a line's number and the kind of fault.** That can tell how many lines hidden
   entries took up, or that a secret had a character that the format refuses.
 
+## Other limits
+
+- A time in a leap second (`23:59:60Z`) is dated the next day, so a search of its own day misses it.
+- Names that differ only in invalid bytes are shown as the same path.
+- A line is held whole, so a huge file with no line break takes about three times its size in memory. That's
+  so even if it's only the `--out` to be replaced.
+- A text output's first line is the session's title as it is, so it can imitate the closing line. Go by the
+  exit code.
+
+If a session file's size or modification time changes while it's being read, that's a failed read, even
+if it's redirected to standard input. Earlier forms may have been printed, but none with anything that
+was read after the change. Renaming or removing the file does no harm. **These changes can't be noticed:**
+- One that leaves both the size and the time as they were. That can happen if the time is put back or
+  copied, as by `touch -r` or `cp -p`, if the change comes within a tick of the disk's clock after the one
+  before (a few milliseconds, or 2 s on FAT), or if it's made through a memory mapping.
+- One that the system hasn't yet reported, as on a network disk, or a single write that was already under
+  way when the file was opened.
+- Any change to a file that arrives through a pipe, as in `cat a.session | recover-forms -`.
+
 ## What's proved, and what's tested
+
+A rule that's *proved* has been checked by Stet's prover for every input. One that's *tested* has only been
+tried on examples and on generated inputs.
 
 The rules below are proved for every screen, write and reply. Reading those from a session file is only
 tested, and so is writing the forms out, apart from the CSV's quoting.
 
-The screen:
+This is proved of the screen:
 - Each position belongs to exactly one field. A field has everything from its start to the next
   field, even past the screen's end.
 - After `host write`, a position has the last thing that was painted there, as the host's. One that
@@ -201,7 +276,7 @@ The screen:
 - The exception is a hidden field, whose contents are *withheld*: left out of the forms, even if a later
   write uncovers them.
 
-A form:
+This is proved of a form:
 - Only visible fields are listed. All of them are, but for blank protected ones with nothing to report.
 - An input field that wasn't returned is `kept`, and its submitted text is what it displayed. One that
   was returned has just the last text returned for it, as far as that fits. It's `cleared` if that
@@ -221,7 +296,7 @@ A form:
 - The picture has the screen's characters as the reply left them, each marked as the host's, as
   entered on this form or as entered on another. Hidden and withheld positions are blank.
 
-A whole session:
+This is proved of a whole session:
 - Each write is painted on the screen. Each reply makes one form from that screen, with the next number
   and the reply's key and time. CLEAR then blanks the screen, and no other key does.
 - The forms, and the count of flagged ones, tell just two things of a reply's entries in hidden fields:
@@ -234,7 +309,7 @@ A whole session:
   after its last line was read. What that check notices is only tested.
 - Splitting a line into words and quoted text always ends, whatever bytes it has.
 
-A search, from the list of files that was found for it:
+This is proved of a search, from the list of files that was found for it:
 - The list has no file twice. Telling that two paths reach the same file is only tested.
 - A search ends with no gap only if it read every file on the list to its end, and found no damage.
 - A form meets the conditions exactly as the table above says.
@@ -242,11 +317,11 @@ A search, from the list of files that was found for it:
 - A match depends on the form and the conditions alone, so it tells no more of hidden text than the
   form does.
 
-A CSV row, below the column names:
+This is proved of a CSV row, below the column names:
 - Whatever its text or path, a strict CSV reader finds one whole row of thirteen cells, each with exactly
   the text that was put in it. Which values are put there is only tested.
 
-Only tested:
+These are only tested:
 - Reading session files, which includes each reply's time, noticing damage or a missing last line, and
   that messages never quote a line.
 - That no form has anything that was read after its file changed.
@@ -272,3 +347,28 @@ only measured by hand, on 20,000 files with up to 200,000 forms in all.
 
 Positions and arithmetic that aren't proved to be in range are checked at run time. The proofs are
 about calls that return, so they don't rule out that such a check stops the program.
+
+## Changing the program
+
+A change has to pass `stet prove --thorough` and `stet test --thorough --scripts`. Each job has its code and
+its tests in src/, and a new test belongs with the rule that it checks.
+
+| Job | Code (.stet) | Tests (.tests) |
+|-|-|-|
+| The command line | main | main |
+| Reading lines | tokens, parser, protocol, problem | parser |
+| Noticing damage, or a file that changes | session_file, ending | session_file |
+| Painting the screen and applying a reply | buffer, field, outcome, screen | screen |
+| Making a form | session, form, field_list, picture | session |
+| Keeping hidden fields out of every output | field, screen | hidden_fields |
+| Telling a whole entry from a reworked one | field, field_list | reworked_entries |
+| Text, HTML and JSON | output, wording, text_pages, html_pages, json_lines | output |
+| CSV | csv_rows, wording | csv_rows |
+| What `--out` saves and refuses | destination | destination |
+| Which files are searched | archive | archive |
+| Which forms match | conditions | conditions |
+| A search's results and gaps | search, findings | search |
+
+The tests share helpers.tests, samples.tests and the model in terminal_model.tests. The scripts in test/ run
+the built program on real files and pipes. form_spec.stet says what a form has to be, and src/proofs has the
+lemmas. Never merge a spec function or the model with the code that it checks.

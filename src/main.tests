@@ -1,9 +1,23 @@
-// Tests the command line, and README.md's example.
+// Tests the command line, and README.md's examples.
 import server/scenarios { CommandResult, read_file, run_command, write_file }
 import ./helpers { with_tool }
 import ./samples { menu, mixed_archive, recordings, transfer }
 
+const readme: Str = embed "../README.md"
+const payment: Str = embed "../examples/payment.session"
 const transfer_text: Str = embed "../examples/transfer.txt"
+
+fn indented(text: Str) -> Text {
+  text.lines().map(line => if line == "" { "\n" } else { "    {line}\n" }).join("")
+}
+
+test "README.md's first example runs as shown" with scenarios {
+  with_tool([("examples/payment.session", payment)], () => {
+    result = run_command("examples/payment.session")
+    expect result.exit_code == 0 and result.stdout.ends_with("1 form, 0 flagged.\n")
+    expect readme.contains(indented(payment)) and readme.contains(indented(result.stdout))
+  })
+}
 
 test "prints the example's pages, and exits with 1 for its flag" with scenarios {
   with_tool(recordings, () => {
