@@ -200,6 +200,7 @@ pub fn of(field: Field, entries: [Entry], screen_size: ScreenSize, this_form: In
 
   var flags = List<Flag>()
   for index, entry in entries {
+    // So far there's one flag for each irregular entry, in order.
     invariant are_flags_for(flags, field, entries, screen_size, index)
     invariant every flag in flags {
       (flag.kind is :protected_write) == field.attribute.is_protected
