@@ -63,7 +63,13 @@ fn Session.replay(edit self, record: Record) -> Form? {
     }
     :terminal(reply) => {
       submitted = @submit(reply)
-      if reply.key is :clear { @screen.paint(Write { erases: true, orders: [] }) }
+      if reply.key is :clear {
+        @screen.paint(Write { erases: true, orders: [] })
+
+        // This step keeps the proof quick.
+        prove every at in 0..@screen.size { @screen.slot(at) is :cell(:empty) }
+      }
+
       submitted
     }
   }
